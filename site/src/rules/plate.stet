@@ -43,7 +43,7 @@ pub fn Plate.twisted(self, twist: Twist) -> Plate {
     tiles
   })
 
-  Plate { slices, seats: @seats }
+  Plate { slices, seats: copy @seats }
 }
 
 // A fork reaches in over any gaps, to the outermost tile of its slice. This is that tile's ring.

@@ -1,0 +1,38 @@
+// A puzzle that's being played. Other files can change it only by taking a turn.
+import ./noodle { Step, follow }
+import ./plate { Plate, Slice, Twist }
+import ./puzzle { Puzzle }
+import ./strand
+import ./turn { after_turn, is_at_rest }
+
+pub type Game { pub readonly plate: Plate, pub readonly turns: Int }
+  // No two diners are ever joined, and no finished noodle is left lying on the plate.
+  claim is_at_rest(@plate)
+
+pub fn Game.new(puzzle: Puzzle) -> Game { Game { plate: puzzle.plate, turns: 0 } }
+
+// Returns false if the twist is refused, which costs nothing.
+pub fn Game.play(edit self, twist: Twist) -> Bool {
+  require twist.ring < @plate.ring_count()
+  spec outcome = after_turn(old @plate, twist)
+  claim result == (outcome is not none)
+  claim if result {
+    outcome == @plate and @turns == old @turns + 1
+  } else {
+    identical(self, old self)
+  }
+
+  @plate = after_turn(@plate, twist) else return false
+  @turns += 1
+  true
+}
+
+// The same rule in the brief's terms, which doesn't rely on how the code follows a noodle: in any
+// game, there's no strand that joins two forks, and none that's waiting to be eaten.
+pub proof fn nobody_shares(game: Game, seat: Slice, other: Slice, steps: [Step]) {
+  claim if follow(game.plate, seat) returns _ {
+    not strand.joins(game.plate, seat, other, steps) and not strand.feeds(game.plate, seat, steps)
+  }
+
+  strand.none_is_missed(game.plate, seat, other, steps)
+}

@@ -1,0 +1,27 @@
+import ./helpers { plate_of }
+
+const sample = """
+  A  B  .  .  .  .  .  .
+  │  │  .  .  .  .  .  .
+  ┘  .  .  B^ .  A^ .  └
+  """
+
+fn inner(notches: Int) -> Twist { Twist { ring: 0, notches } }
+
+test "a puzzle's recipe has to feed everyone, by allowed twists, with none to spare" {
+  plate = plate_of(sample)
+  expect Puzzle.checked(plate, [inner(3), inner(3)])?.par() == 2
+  expect Puzzle.checked(plate, [inner(3)]) is none
+  expect Puzzle.checked(plate, [inner(1), inner(2), inner(3)]) is none
+  expect Puzzle.checked(plate, [inner(3), inner(3), inner(1)]) is none
+  expect Puzzle.checked(plate, [Twist { ring: 2, notches: 1 }]) is none
+}
+
+test "a twist of any length is one turn, and a refused one is free" {
+  puzzle = Puzzle.checked(plate_of(sample), [inner(3), inner(3)]) else panic("no puzzle")
+  var game = Game(puzzle)
+  expect not game.play(inner(1))
+  expect game == Game(puzzle)
+  expect game.play(inner(3)) and game.turns == 1 and game.plate.hungry_count() == 1
+  expect [1, 2, 3, 4, 5].map(turns => puzzle.stars(turns)) == [3, 3, 2, 2, 1]
+}

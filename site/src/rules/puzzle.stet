@@ -1,0 +1,29 @@
+// A plate that's fit to serve, with its recipe: the recorded way to feed everyone.
+import ./plate { Plate, Twist }
+import ./turn { after_turn, is_at_rest }
+
+pub type Puzzle { pub readonly plate: Plate, pub readonly recipe: List<Twist> }
+  claim is_at_rest(@plate) and feeds_everyone(@plate, @recipe)
+
+// Whether these twists are all allowed, and the last of them feeds the last hungry diner.
+pub fn feeds_everyone(start: Plate, twists: [Twist]) -> Bool {
+  var plate = copy start
+  for twist in twists {
+    if plate.is_everyone_fed() or twist.ring >= plate.ring_count() { return false }
+    plate = after_turn(plate, twist) else return false
+  }
+
+  plate.is_everyone_fed()
+}
+
+// This is the only way to make a Puzzle.
+pub fn Puzzle.checked(take plate: Plate, take recipe: List<Twist>) -> Puzzle? {
+  if is_at_rest(plate) and feeds_everyone(plate, recipe) { Puzzle { plate, recipe } } else { none }
+}
+
+pub fn Puzzle.par(self) -> Int { @recipe.size }
+
+// Par earns three stars, and up to two turns more earns two.
+pub fn Puzzle.stars(self, turns: Int) -> Int {
+  if turns <= @par() { 3 } else if turns <= @par() + 2 { 2 } else { 1 }
+}

@@ -1,0 +1,49 @@
+// One turn: a twist, and every slurp and slide that follows from it.
+import ./noodle { is_sharing }
+import ./plate { Plate, Slice, Twist, slice_count }
+import ./slurp { cleared, has_meal }
+
+// Whether two diners have hold of the same noodle.
+pub fn is_tangled(plate: Plate) -> Bool {
+  claim result == any seat: Slice { is_sharing(plate, seat) }
+
+  for seat in 0..slice_count {
+    if is_sharing(plate, seat) { return true }
+  }
+
+  false
+}
+
+pub fn is_at_rest(plate: Plate) -> Bool { not is_tangled(plate) and not has_meal(plate) }
+
+// The plate after the twist, and then after each slide, since a slide may finish another noodle.
+// It stops as soon as two diners are joined.
+pub fn stages(plate: Plate, twist: Twist) -> List<Plate> {
+  require twist.ring < plate.ring_count()
+  claim result.size > 0 and result[0] == plate.twisted(twist)
+  claim every i in 1..result.size {
+    has_meal(result[i - 1])
+      and not is_tangled(result[i - 1])
+      and result[i] == cleared(result[i - 1])
+  }
+
+  claim is_tangled(result[result.size - 1]) or not has_meal(result[result.size - 1])
+
+  var plates: List<Plate> = [plate.twisted(twist)]
+  while has_meal(plates[plates.size - 1]) and not is_tangled(plates[plates.size - 1]) {
+    plates.push(cleared(plates[plates.size - 1]))
+  }
+
+  plates
+}
+
+// The plate when the turn is over, or none if it would join two diners at any stage.
+pub fn after_turn(plate: Plate, twist: Twist) -> Plate? {
+  require twist.ring < plate.ring_count()
+  spec plates = stages(plate, twist)
+  claim (result is none) == plates.any(stage => is_tangled(stage))
+  claim if result is some(last) { last == plates[plates.size - 1] and is_at_rest(last) }
+
+  last = stages(plate, twist).pop() else panic("a turn has at least one stage")
+  if is_tangled(last) { none } else { last }
+}
