@@ -5,7 +5,7 @@
 //     A^ ─  ┘  B< ┌  │  │  ─     A meatball has its diner's initial, and points along its noodle.
 //
 // Z and S are tiles with two bends: Z is ┘ with ┌, and S is └ with ┐.
-import ./plate { Plate, slice_count }
+import ./plate { Notches, Plate, Twist, slice_count }
 import ./tile { Diner, Piece, Side, Tile, gap }
 
 const spoke = Piece.link(:outer, :inner)
@@ -86,4 +86,13 @@ pub fn write_plate(plate: Plate) -> Text {
   }
 
   rows.join("\n")
+}
+
+// A twist is written as its ring, counting from 1 at the rim, and then its notches. So "2+3" is
+// the second ring by three notches clockwise, and "1-1" is the outer ring by one the other way.
+pub fn read_twist(word: Str, ring_count: Int) -> Twist? {
+  from_rim = try (try word.bytes.first()).to_digit(10)
+  notches = try word[1..].to_int()
+  if not (1 <= from_rim <= ring_count) { return none }
+  Twist { ring: ring_count - from_rim, notches: try Notches.of(notches.floor_mod(slice_count)) }
 }

@@ -17,3 +17,7 @@ expect read_plate("A . . . . . . .") is none
 expect read_plate("A . . . . . . .\n│ │") is none
 expect read_plate("Z . . . . . . .\n│ . . . . . . .") is none
 expect read_plate("A . . . . . . .\nA? . . . . . . .") is none
+
+expect read_twist("1+3", 3) == Twist { ring: 2, notches: 3 }
+expect read_twist("3-1", 3) == Twist { ring: 0, notches: 7 }
+expect ["", "1", "4+1", "0+1", "1+0", "1+8"].all(word => read_twist(word, 3) is none)
