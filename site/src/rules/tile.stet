@@ -34,6 +34,8 @@ pub fn Tile.is_gap(self) -> Bool { @under is none and @over is none }
 
 pub fn Tile.has(self, piece: Piece) -> Bool { @under == piece or @over == piece }
 
+pub fn Tile.pieces(self) -> List<Piece> { [@under, @over].filter_map(piece => piece) }
+
 pub fn Tile.piece_at(self, side: Side) -> Piece? {
   claim every piece: Piece { (result == piece) == (@has(piece) and piece.touches(side)) }
 
