@@ -1,10 +1,12 @@
 import browser
 import ./picture/painter { paint }
+import ./picture/scene { Scene }
 import ./rules/menu { dishes }
 
 fn draw(canvas: HTMLCanvasElement) {
   pen = canvas.get_context("2d") else return
-  paint(pen, dishes[0].puzzle.plate)
+  plate = dishes[0].puzzle.plate
+  paint(pen, Scene { plate, party: plate.seats })
 }
 
 view Page() {

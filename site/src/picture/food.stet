@@ -4,7 +4,7 @@ import ../rules/notation { initial }
 import ../rules/tile { Diner }
 import ./colors { color_of, ink, pasta, pasta_edge }
 import ./layout { Layout, Place, radians }
-import ./pen { Pen, add_line, draw_at, fill_circle, fill_oval, outline, stroke_line }
+import ./pen { Pen, add_line, draw_at, fill_circle, fill_oval, outline, stroke_line, write }
 import ./point { Point }
 
 // A length of noodle takes the color of the diner whose fork it leads back to.
@@ -78,8 +78,5 @@ fn draw_flag(pen: Pen, diner: Diner) {
   pen.fill_style = color_of(diner)
   pen.fill()
   outline(pen, 2.5, ink)
-  pen.font = "bold 26px system-ui, sans-serif"
-  pen.text_align = :center
-  pen.fill_style = ink
-  pen.fill_text(initial(diner), 6.5, -1.5)
+  write(pen, initial(diner), 6.5, -1.5, 26)
 }

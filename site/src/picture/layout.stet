@@ -32,7 +32,7 @@ pub fn Layout.ring_width(self) -> F64 { (noodles_radius - hub_radius) / F64(@rin
 
 pub fn Layout.noodle_width(self) -> F64 { 7.0 + @ring_width() * 0.11 }
 
-pub fn Layout.meatball_radius(self) -> F64 { 14.0 + @ring_width() * 0.17 }
+pub fn Layout.meatball_radius(self) -> F64 { 7.0 + @ring_width() * 0.225 }
 
 // The radius of a ring's middle. Its edges are at `ring - 0.5` and `ring + 0.5`.
 pub fn Layout.radius(self, ring: F64) -> F64 { hub_radius + (ring + 0.5) * @ring_width() }

@@ -1,6 +1,7 @@
 // A few strokes that all of the drawings use.
 import browser
 import math { tau }
+import ./colors { ink }
 import ./point { Point }
 
 pub type Pen = CanvasRenderingContext2D
@@ -39,6 +40,13 @@ pub fn stroke_line(pen: Pen, line: [Point], width: F64, color: Str) {
   pen.begin_path()
   add_line(pen, line)
   outline(pen, width, color)
+}
+
+pub fn write(pen: Pen, text: Str, x: F64, baseline: F64, size: Int) {
+  pen.font = "bold {size}px system-ui, sans-serif"
+  pen.text_align = :center
+  pen.fill_style = ink
+  pen.fill_text(text, x, baseline)
 }
 
 // Runs `draw` with the origin moved to `origin`, and then puts the pen back as it was.

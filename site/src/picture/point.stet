@@ -13,3 +13,25 @@ pub fn Point.toward(self, other: Point, fraction: F64) -> Point {
 }
 
 pub fn Point.moved(self, right: F64, down: F64) -> Point { Point { x: @x + right, y: @y + down } }
+
+pub fn length_of(line: [Point]) -> F64 {
+  var length = 0.0
+  for i in 1..line.size { length += line[i - 1].distance_to(line[i]) }
+  length
+}
+
+// The start of a line, as far as `length` along it.
+pub fn start_of(line: [Point], length: F64) -> List<Point> {
+  var start = List<Point>(), left = max(length, 0.0)
+  for point in line {
+    last = start.last() else point
+    stretch = last.distance_to(point)
+    if stretch > left { return start + [last.toward(point, left / stretch)] }
+    start.push(point)
+    left -= stretch
+  }
+
+  start
+}
+
+pub fn shortened(line: [Point], by: F64) -> List<Point> { start_of(line, length_of(line) - by) }
