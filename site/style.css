@@ -2,6 +2,16 @@
 
 @palette { color: #b5321c; gray: warm }
 
+:root {
+  --font-heading: "Iowan Old Style", "Palatino Linotype", Palatino, Georgia, serif;
+  --radius: 10px;
+  --paper: #fdf8ec;
+  --ink: #3b1a12;
+  --pasta: #f6d585;
+  --tomato: #b5321c;
+  --rule: #dccca9;
+}
+
 /* The tablecloth. */
 body {
   --stripe: rgb(255 255 255 / 0.055);
@@ -10,7 +20,48 @@ body {
     repeating-linear-gradient(0deg, var(--stripe) 0 44px, transparent 44px 88px),
     repeating-linear-gradient(90deg, var(--stripe) 0 44px, transparent 44px 88px),
     #1f4a3c;
-  min-height: 100dvh;
 }
 
-canvas { display: block; width: min(100vw, 100dvh) }
+main {
+  display: grid;
+  grid-template:
+    "plate ." 1fr
+    "plate header" auto
+    "plate order" auto
+    "plate ." 1fr / min(100dvh, 100vw - 23.5rem) 21rem;
+  column-gap: 1rem;
+  justify-content: center;
+  min-height: 100dvh;
+  padding-inline-end: 1.5rem;
+}
+
+main > header { grid-area: header; margin-bottom: 1.25rem }
+
+h1 {
+  color: var(--pasta);
+  font-size: 4rem;
+  font-style: italic;
+  font-weight: 700;
+  line-height: 0.95;
+  text-shadow: 0 3px 0 rgb(0 0 0 / 0.3);
+}
+
+h1 small { display: block; color: var(--paper); font-size: 0.42em; font-weight: 400 }
+
+.setting { grid-area: plate; align-self: center; position: relative }
+
+canvas { display: block; width: 100%; aspect-ratio: 1; touch-action: none; user-select: none }
+canvas.can-grab { cursor: grab }
+canvas.grabbing { cursor: grabbing }
+
+/* On a tall screen the card goes under the plate. */
+@media (max-aspect-ratio: 1 / 1) {
+  main {
+    grid-template: "header" auto "plate" auto "order" auto / min(100vw, max(100dvh - 22rem, 20rem));
+    align-content: center;
+    padding: 0.75rem 0;
+  }
+
+  main > header { margin: 0 1rem }
+  h1 { font-size: 2.2rem }
+}

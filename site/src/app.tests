@@ -1,8 +1,62 @@
-import test_tabs { css, open_tab }
+import test_tabs { css, open_blank_tab, open_tab }
+import ./player { canvas, color, hold, inner, news, outer, party, point_at, spot, turns, twist }
 
-test "the plate is drawn" with test_tabs {
+with test_tabs
+
+const pasta = "#f6d585"
+const green = "#8fe05a"
+
+test "two twists feed the first table, and Undo and Restart go back" {
   tab = open_tab("/")
-  expect tab.color_at(css("canvas"), 2.0, 2.0).a == 0
-  box = tab.bounding_box(css("canvas"))
-  expect tab.color_at(css("canvas"), box.width / 2.0, box.height / 2.0).a == 255
+  expect party(tab) == ["Alba is hungry", "Basil is hungry"] and tab.is_disabled("Undo")
+  twist(tab, outer, 3.0)
+  expect turns(tab) == "1" and news(tab) == "Slurp! That fed Basil."
+  twist(tab, inner, 4.0)
+  expect turns(tab) == "2" and party(tab) == ["Alba is fed", "Basil is fed"]
+  tab.click("Undo")
+  expect turns(tab) == "1" and party(tab) == ["Alba is hungry", "Basil is fed"]
+  tab.click("Restart")
+  expect turns(tab) == "0" and party(tab) == ["Alba is hungry", "Basil is hungry"]
+}
+
+test "the noodle on a fork has its diner's color, and follows a ring that's held" {
+  tab = open_tab("/")
+
+  // Basil's noodle runs along the arc in slice 3, and the crossing in slice 6 is nobody's.
+  expect color(tab, 3.0, outer) == green and color(tab, 6.0, outer) == pasta
+
+  // Three notches on, that crossing is under his fork in slice 1.
+  hold(tab, outer, 3.0)
+  expect color(tab, 1.0, outer) == green and color(tab, 4.0, outer) == pasta
+  expect turns(tab) == "0"
+}
+
+test "a ring that's let go where it began, or a press that misses, costs no turn" {
+  tab = open_tab("/")
+  twist(tab, outer, 0.4)
+  twist(tab, outer, 8.0)
+  twist(tab, 30.0, 2.0)
+  twist(tab, 450.0, 2.0)
+  expect turns(tab) == "0"
+  twist(tab, outer, -0.6)
+  expect turns(tab) == "1"
+}
+
+test "a second finger is ignored, and a touch that's canceled costs no turn" {
+  tab = open_blank_tab()
+  tab.add_touch_screen()
+  tab.visit("/")
+  (start, end, other) = (spot(tab, 0.0, outer), spot(tab, 3.0, outer), spot(tab, 5.0, inner))
+  tab.finger_down(css(canvas), start.0, start.1)
+  tab.finger_move(css(canvas), end.0, end.1)
+  tab.cancel_touch()
+  expect turns(tab) == "0"
+
+  tab.finger_down(css(canvas), start.0, start.1)
+  tab.finger_down(css(canvas), other.0, other.1, finger: 2)
+  tab.finger_move(css(canvas), end.0, end.1)
+  tab.finger_up(finger: 2)
+  expect turns(tab) == "0"
+  tab.finger_up()
+  expect turns(tab) == "1" and party(tab)[1] == "Basil is fed"
 }

@@ -79,3 +79,17 @@ fn curve(from: Point, to: Point, along: F64) -> Point {
     y: blend(from.y, to.y, along) + wiggle * (to.x - from.x),
   }
 }
+
+// The point of the table that's under the pointer, given as fractions of the canvas's sides.
+pub fn table_point(across: F64, down: F64) -> Point {
+  Point { x: (2.0 * across - 1.0) * table_radius, y: (2.0 * down - 1.0) * table_radius }
+}
+
+pub fn angle_of(point: Point) -> F64 { (point.y.atan2(point.x) - radians(0.0)) / notch }
+
+// The plate's rim counts as part of the outer ring, which gives a finger more room.
+pub fn Layout.ring_under(self, point: Point) -> Size? {
+  radius = point.distance_to(center)
+  if not (hub_radius <= radius <= plate_radius) { return none }
+  Size.of(min(try ((radius - hub_radius) / @ring_width()).floor().to_int(), @ring_count - 1))
+}

@@ -3,7 +3,7 @@ import browser
 import ../rules/noodle { follow }
 import ../rules/plate { Plate, Slice, slice_after, slice_count }
 import ../rules/tile { Diner, Piece, Side }
-import ./colors { sauce }
+import ./colors { lit_sauce, sauce }
 import ./food { Length, draw_meatball, draw_noodles, draw_sauce }
 import ./layout { Layout, Place }
 import ./pen { Pen }
@@ -18,8 +18,8 @@ pub fn draw_tiles(pen: Pen, scene: Scene) {
   for slice, tiles in plate.slices {
     for ring, tile in tiles {
       if tile.is_gap() { continue }
-      place = Place { angle: F64(slice), ring: F64(ring) }
-      draw_sauce(pen, layout, place, sauce(ring))
+      place = place_of(scene, slice, ring)
+      draw_sauce(pen, layout, place, if scene.lit_ring == ring { lit_sauce } else { sauce(ring) })
       for piece in tile.pieces() {
         line = trimmed(layout.line_of(place, piece), plate, slice, ring, piece)
         holder = held.get((slice, ring, piece))
@@ -37,6 +37,16 @@ pub fn draw_tiles(pen: Pen, scene: Scene) {
   draw_noodles(pen, lengths, layout.noodle_width())
   for (place, diner) in meatballs {
     draw_meatball(pen, layout.on_tile(place, center), layout.meatball_radius(), diner)
+  }
+}
+
+fn place_of(scene: Scene, slice: Slice, ring: Int) -> Place {
+  match scene.motion {
+    :turning(turning, past) if turning == ring => Place {
+      angle: F64(slice) + past,
+      ring: F64(ring),
+    }
+    else => Place { angle: F64(slice), ring: F64(ring) }
   }
 }
 

@@ -1,0 +1,28 @@
+// A ring that the player has hold of. Nothing counts until it's let go.
+import ../picture/layout { angle_of }
+import ../picture/point { Point, center }
+import ../rules/plate { Notches, Twist, slice_count }
+
+// `turned` is in notches clockwise, and keeps counting past a full circle.
+pub data Grip { ring: Size, turned: F64 = 0.0 }
+
+pub fn Grip.nearest_notch(self) -> Int { @turned.round().to_int_clamped() }
+
+// This is none if the ring is back where it began.
+pub fn Grip.twist(self) -> Twist? {
+  Twist { ring: @ring, notches: try Notches.of(@nearest_notch().floor_mod(slice_count)) }
+}
+
+// The pointer that's dragging a ring, and where it last was.
+pub data Drag { pointer: Int, angle: F64 }
+
+// Closer to the center than this, the smallest movement would spin the ring wildly.
+const dead_radius = 40.0
+
+// Follows the pointer, and returns how many notches it has gone round.
+pub fn Drag.move_to(edit self, point: Point) -> F64 {
+  if point.distance_to(center) < dead_radius { return 0.0 }
+  half = F64(slice_count) / 2.0
+  before = replace(edit @angle, angle_of(point))
+  (@angle - before + half).floor_mod(2.0 * half) - half
+}

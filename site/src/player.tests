@@ -1,0 +1,45 @@
+// A player's hands and eyes, for the page tests. The sums here are done apart from the page's own.
+import test_tabs { BrowserTab, TestColor, css, wait }
+
+pub const canvas = "#plate"
+
+// The middles of the rings on a plate that has two, in the canvas's 1,050 units.
+pub const outer = 284.0
+pub const inner = 152.0
+
+// Seat 0 is 22.5 degrees clockwise from the top, and each notch is 45 more.
+pub fn spot(tab: BrowserTab, notches: F64, radius: F64) -> (F64, F64) {
+  size = tab.bounding_box(css(canvas)).width
+  angle = (22.5 + 45.0 * notches).to_radians()
+  (size * (0.5 + radius * angle.sin() / 1050.0), size * (0.5 - radius * angle.cos() / 1050.0))
+}
+
+pub fn point_at(tab: BrowserTab, notches: F64, radius: F64) {
+  (x, y) = spot(tab, notches, radius)
+  tab.point_at(css(canvas), x, y)
+}
+
+// Drags a ring round, and keeps hold of it.
+pub fn hold(tab: BrowserTab, radius: F64, notches: F64) {
+  point_at(tab, 0.0, radius)
+  tab.pointer_down()
+  for step in 1..=4 { point_at(tab, notches * F64(step) / 4.0, radius) }
+}
+
+pub fn twist(tab: BrowserTab, radius: F64, notches: F64) {
+  hold(tab, radius, notches)
+  tab.pointer_up()
+}
+
+pub fn color(tab: BrowserTab, notches: F64, radius: F64) -> Text {
+  wait(50ms)
+  (x, y) = spot(tab, notches, radius)
+  TestColor { r, g, b, .. } = tab.color_at(css(canvas), x, y)
+  "#{r.hex(2)}{g.hex(2)}{b.hex(2)}"
+}
+
+pub fn turns(tab: BrowserTab) -> Text { tab.texts(css("#turns")).join("") }
+
+pub fn news(tab: BrowserTab) -> Text { tab.texts(css(".news")).join("") }
+
+pub fn party(tab: BrowserTab) -> List<Text> { tab.texts(css(".who")) }

@@ -1,0 +1,54 @@
+.order {
+  grid-area: order;
+  display: grid;
+  gap: 0.9rem;
+  padding: 1.4rem;
+  border-radius: 6px;
+  background: var(--paper);
+  color: var(--ink);
+  outline: 1px solid var(--rule);
+  outline-offset: -8px;
+  box-shadow: 0 8px 24px rgb(0 0 0 / 0.35);
+}
+
+h2 { font-size: 1.7rem; line-height: 1.1 }
+
+.score { display: flex; border-block: 1px solid var(--rule); padding-block: 0.6rem; text-align: center }
+.score div { flex: 1 }
+.score div + div { border-inline-start: 1px solid var(--rule) }
+.score dt { font-size: 0.72rem; letter-spacing: 0.1em; text-transform: uppercase }
+.score dd { margin: 0; font: 700 1.9rem / 1.1 var(--font-heading); font-variant-numeric: lining-nums }
+#turns { color: var(--tomato) }
+
+.party { display: grid; grid-template-columns: 1fr 1fr; gap: 0.4rem; margin: 0; padding: 0; list-style: none }
+.party li { display: flex; align-items: center; gap: 0.4rem; margin: 0; font-size: 0.88rem }
+.party .fed { color: #2c6b2a; font-weight: 600 }
+
+.initial {
+  display: grid;
+  flex: none;
+  place-items: center;
+  width: 1.45rem;
+  height: 1.45rem;
+  border: 2px solid var(--ink);
+  border-radius: 5px;
+  color: var(--ink);
+  font-size: 0.8rem;
+  font-weight: 700;
+}
+
+/* There's room for three lines, so that the buttons don't move as the news changes. */
+.news { min-height: 3lh; font: italic 1.1rem / 1.3 var(--font-heading) }
+
+.actions { display: flex; gap: 0.4rem }
+.actions button { flex: 1; min-height: 2.75rem; padding-inline: 0.4rem }
+
+@media (max-aspect-ratio: 1 / 1) {
+  .order { grid-template-columns: 1fr auto; align-items: center; gap: 0.6rem; margin-inline: 0.6rem; padding: 1.1rem }
+  .party, .news, .actions { grid-column: 1 / -1 }
+  h2 { font-size: 1.3rem }
+  .score { border: 0; padding: 0 }
+  .score div { padding-inline: 0.55rem }
+  .score dd { font-size: 1.4rem }
+  .news { font-size: 1rem }
+}

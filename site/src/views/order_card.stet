@@ -1,0 +1,57 @@
+// The card beside the plate, with the score so far and who's still hungry.
+import icons { Icon }
+import ../picture/colors { color_of }
+import ../play/hands
+import ../play/session
+import ../play/words { name_of }
+import ../rules/notation { initial }
+import ../rules/tile { Diner }
+
+pub view OrderCard() {
+  <section class="order" aria-label="This plate">
+    <h2>{session.dish.name}</h2>
+    <dl class="score">
+      <div><dt>"Turns"</dt><dd id="turns">{session.game.turns}</dd></div>
+      <div><dt>"Par"</dt><dd id="par">{session.dish.puzzle.par()}</dd></div>
+    </dl>
+    <Party/>
+    <p class="news" role="status">
+      {if session.news.is_empty() { session.dish.note } else { session.news }}
+    </p>
+    <div class="actions">
+      <button
+        disabled={not session.can_undo}
+        on.click={
+          hands.drop()
+          session.take_back()
+        }
+      >
+        <Icon name={icons.undo_2}/>"Undo"
+      </button>
+      <button
+        disabled={not session.can_undo}
+        on.click={
+          hands.drop()
+          session.start_over()
+        }
+      >
+        <Icon name={icons.rotate_ccw}/>"Restart"
+      </button>
+    </div>
+  </section>
+}
+
+view Party() {
+  <ul class="party" aria-label="Diners">
+    for diner in Diner.all {
+      if not session.dish.puzzle.plate.seats.has(diner) { continue }
+      is_hungry = session.game.plate.seats.has(diner)
+      <li class.fed={not is_hungry}>
+        <span class="initial" aria-hidden="true" style.background-color={color_of(diner)}>
+          {initial(diner)}
+        </span>
+        <span class="who">"{name_of(diner)} is {if is_hungry { "hungry" } else { "fed" }}"</span>
+      </li>
+    }
+  </ul>
+}

@@ -1,0 +1,50 @@
+// The canvas, which is painted again whenever the scene or its own size changes.
+import browser
+import ../picture/painter { paint }
+import ../picture/scene { Scene }
+import ../play/hands
+import ../play/session
+
+fn current_scene() -> Scene {
+  scene = Scene {
+    plate: session.game.plate,
+    party: session.dish.puzzle.plate.seats,
+    lit_ring: hands.lit_ring,
+  }
+
+  if hands.grip is some(grip) { scene.turned(grip.ring, grip.turned) } else { scene }
+}
+
+fn keep_painting(canvas: HTMLCanvasElement) {
+  pen = canvas.get_context("2d") else return
+  var painted: Scene? = none
+  loop {
+    _ = await Window.next_frame()
+    size = (F64(canvas.client_width) * window.device_pixel_ratio).round().to_int_clamped(1, 2400)
+    scene = current_scene()
+    if canvas.width == size and painted == scene { continue }
+    if canvas.width != size {
+      canvas.width = size
+      canvas.height = size
+    }
+
+    paint(pen, scene)
+    painted = scene
+  }
+}
+
+pub view PlateCanvas() {
+  <canvas
+    id="plate"
+    role="img"
+    aria-label="The plate"
+    class.can-grab={hands.lit_ring is not none}
+    class.grabbing={hands.grip is not none}
+    on.mount={await keep_painting(element)}
+    on.pointerdown={hands.press(event)}
+    on.pointermove={hands.move(event)}
+    on.pointerup={hands.lift(event)}
+    on.pointercancel={hands.interrupt(event)}
+    on.pointerleave={hands.leave()}
+  ></canvas>
+}
