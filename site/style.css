@@ -12,17 +12,14 @@
   --rule: #dccca9;
 }
 
-/* The tablecloth. */
-body {
+/* The background is the tablecloth. */
+main {
   --stripe: rgb(255 255 255 / 0.055);
   background:
     radial-gradient(ellipse at 40% 45%, transparent 35%, rgb(0 0 0 / 0.4)),
     repeating-linear-gradient(0deg, var(--stripe) 0 44px, transparent 44px 88px),
     repeating-linear-gradient(90deg, var(--stripe) 0 44px, transparent 44px 88px),
     #1f4a3c;
-}
-
-main {
   display: grid;
   grid-template:
     "plate ." 1fr
@@ -38,6 +35,7 @@ main {
 main > header { grid-area: header; margin-bottom: 1.25rem }
 
 h1 {
+  margin: 0;
   color: var(--pasta);
   font-size: 4rem;
   font-style: italic;

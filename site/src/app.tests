@@ -1,10 +1,11 @@
-import test_tabs { css, open_blank_tab, open_tab }
+import test_tabs { css, open_blank_tab, open_tab, wait }
 import ./player { canvas, color, hold, inner, news, outer, party, point_at, spot, turns, twist }
 
 with test_tabs
 
 const pasta = "#f6d585"
 const green = "#8fe05a"
+const bare = "#efe4cc"
 
 test "two twists feed the first table, and Undo and Restart go back" {
   tab = open_tab("/")
@@ -59,4 +60,27 @@ test "a second finger is ignored, and a touch that's canceled costs no turn" {
   expect turns(tab) == "0"
   tab.finger_up()
   expect turns(tab) == "1" and party(tab)[1] == "Basil is fed"
+}
+
+test "emptied tiles vanish, the tile outside slides in, and a strand that shared a tile stays" {
+  tab = open_tab("/")
+  twist(tab, outer, 3.0)
+  wait(3s)
+
+  // Basil's meatball was in slice 0. The bend that his noodle left above it has slid in.
+  expect color(tab, 0.0, outer) == bare and color(tab, 0.0, inner) == "#b5321c"
+  expect color(tab, -0.146, 171.3) == pasta
+
+  // His noodle took both strands of the crossing in slice 1, and one of the two bends under it.
+  expect color(tab, 1.0, outer) == bare and color(tab, 1.0, inner) == "#b5321c"
+}
+
+test "a ring can be taken hold of in the middle of a slurp" {
+  tab = open_tab("/")
+  twist(tab, outer, 3.0)
+  wait(400ms)
+  twist(tab, inner, 1.0)
+  tab.click("Undo")
+  tab.click("Undo")
+  expect turns(tab) == "0" and color(tab, 3.0, outer) == green
 }

@@ -148,3 +148,13 @@ fn draw_smile(pen: Pen, radius: F64) {
   pen.arc(0, 2.0 - radius * 0.6, radius, 0.15 * pi, 0.85 * pi)
   outline(pen, 3.5, ink)
 }
+
+pub fn draw_heart(pen: Pen) {
+  pen.begin_path()
+  pen.move_to(0, 22)
+  pen.bezier_curve_to(-46, -8, -14, -36, 0, -11)
+  pen.bezier_curve_to(14, -36, 46, -8, 0, 22)
+  pen.fill_style = "#ff2e63"
+  pen.fill()
+  outline(pen, edge, "white")
+}

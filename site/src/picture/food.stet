@@ -5,7 +5,7 @@ import ../rules/tile { Diner }
 import ./colors { color_of, ink, pasta, pasta_edge }
 import ./layout { Layout, Place, radians }
 import ./pen { Pen, add_line, draw_at, fill_circle, fill_oval, outline, stroke_line, write }
-import ./point { Point }
+import ./point { Point, center }
 
 // A length of noodle takes the color of the diner whose fork it leads back to.
 pub data Length { line: List<Point>, holder: Diner?, is_on_top: Bool = false }
@@ -14,7 +14,12 @@ const corner_radius = 7.0
 const joint_width = 3.5
 
 // A tile is drawn small and then given a thick outline, which rounds its corners.
-pub fn draw_sauce(pen: Pen, layout: Layout, place: Place, color: Str) {
+pub fn draw_sauce(pen: Pen, layout: Layout, place: Place, color: Str, size: F64) {
+  middle = layout.on_tile(place, center)
+  pen.save()
+  pen.translate(middle.x * (1.0 - size), middle.y * (1.0 - size))
+  pen.scale(size, size)
+
   inset = corner_radius + joint_width / 2.0
   inner = layout.radius(place.ring - 0.5) + inset
   outer = layout.radius(place.ring + 0.5) - inset
@@ -26,6 +31,7 @@ pub fn draw_sauce(pen: Pen, layout: Layout, place: Place, color: Str) {
   pen.fill_style = color
   pen.fill()
   outline(pen, 2.0 * corner_radius, color)
+  pen.restore()
 }
 
 // All of the edges go down first, so that pieces which meet look like one noodle.

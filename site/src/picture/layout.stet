@@ -1,5 +1,6 @@
 // Where everything is on the table. Angles are in notches, clockwise from the middle of slice 0.
 import math { pi, tau }
+import ../rules/noodle { Noodle }
 import ../rules/plate { Plate, slice_count }
 import ../rules/tile { Piece, Side }
 import ./point { Point, blend, center }
@@ -59,6 +60,14 @@ pub fn Layout.line_of(self, place: Place, piece: Piece) -> List<Point> {
   }
 
   List.filled_by(segments + 1, i => @on_tile(place, curve(from, to, F64(i) / F64(segments))))
+}
+
+// The line of a whole noodle, starting at its fork.
+pub fn Layout.line_along(self, noodle: Noodle) -> List<Point> {
+  noodle.steps.flat_map(step => {
+    line = @line_of(Place { angle: F64(step.slice), ring: F64(step.ring) }, step.piece)
+    if step.piece is :link(first, _) and first != step.entry { line.reversed() } else { line }
+  })
 }
 
 // Both ends are square to the tile's edge, so that a noodle runs smoothly into the next tile.

@@ -34,4 +34,8 @@ pub fn start_of(line: [Point], length: F64) -> List<Point> {
   start
 }
 
+pub fn halfway_along(line: [Point]) -> Point {
+  start_of(line, length_of(line) / 2.0).last() else center
+}
+
 pub fn shortened(line: [Point], by: F64) -> List<Point> { start_of(line, length_of(line) - by) }

@@ -5,7 +5,11 @@ import ../rules/tile { Diner }
 pub type Motion =
   | still
   // The ring is this fraction of a notch past where the scene's plate has it.
-  | turning(ring: Int, past: F64)
+  | turning(ring: Size, past: F64)
+  // In the rest, the number goes from 0 to 1, and the scene's plate is as it was at 0.
+  | slurping(F64)
+  | sliding(F64)
+  | kissing(F64)
 
 pub data Scene {
   plate: Plate,
@@ -14,6 +18,15 @@ pub data Scene {
   motion: Motion = :still,
   lit_ring: Size? = none,
 }
+
+// How far a movement has got, if it runs from `start` to `end` of a motion, gently at both ends.
+pub fn eased(progress: F64, start: F64 = 0.0, end: F64 = 1.0) -> F64 {
+  part = ((progress - start) / (end - start)).clamp(0.0, 1.0)
+  part * part * (3.0 - 2.0 * part)
+}
+
+// The emptied tiles have nearly gone by the time that the others move.
+pub fn slid(progress: F64) -> F64 { eased(progress, start: 0.3) }
 
 // A ring that's partway round is shown as spliced at the nearest notch, so that the player can see
 // what letting go would do.

@@ -2,33 +2,44 @@
 import browser
 import ../rules/noodle { follow }
 import ../rules/plate { Plate, Slice, slice_after, slice_count }
+import ../rules/slurp { slide_distance, slurped }
 import ../rules/tile { Diner, Piece, Side }
 import ./colors { lit_sauce, sauce }
 import ./food { Length, draw_meatball, draw_noodles, draw_sauce }
 import ./layout { Layout, Place }
 import ./pen { Pen }
 import ./point { Point, center, shortened }
-import ./scene { Scene }
+import ./scene { Scene, eased, slid }
 
 pub fn draw_tiles(pen: Pen, scene: Scene) {
-  plate = scene.plate
-  layout = Layout.of(plate)
-  held = holders(plate)
-  var lengths = List<Length>(), meatballs = List<(Place, Diner)>()
-  for slice, tiles in plate.slices {
+  // Noodles that are being eaten have left their tiles, and are drawn with their diners.
+  left = if scene.motion is :slurping(_) | :sliding(_) { slurped(scene.plate) } else { scene.plate }
+  draw_sauces(pen, scene, left)
+  draw_pieces(pen, scene, left)
+}
+
+fn draw_sauces(pen: Pen, scene: Scene, left: Plate) {
+  fading = if scene.motion is :sliding(progress) { eased(progress, end: 0.45) } else { 0.0 }
+  for slice, tiles in scene.plate.slices {
     for ring, tile in tiles {
       if tile.is_gap() { continue }
-      place = place_of(scene, slice, ring)
-      draw_sauce(pen, layout, place, if scene.lit_ring == ring { lit_sauce } else { sauce(ring) })
-      for piece in tile.pieces() {
-        line = trimmed(layout.line_of(place, piece), plate, slice, ring, piece)
-        holder = held.get((slice, ring, piece))
-        lengths.push(Length {
-          line,
-          holder,
-          is_on_top: tile.over == piece and tile.under is not none,
-        })
+      size = if left.slices[slice][ring].is_gap() { 1.0 - fading } else { 1.0 }
+      color = if scene.lit_ring == ring { lit_sauce } else { sauce(ring) }
+      draw_sauce(pen, Layout.of(left), place_of(scene, left, slice, ring), color, size)
+    }
+  }
+}
 
+fn draw_pieces(pen: Pen, scene: Scene, left: Plate) {
+  layout = Layout.of(left)
+  held = holders(left)
+  var lengths = List<Length>(), meatballs = List<(Place, Diner)>()
+  for slice, tiles in left.slices {
+    for ring, tile in tiles {
+      place = place_of(scene, left, slice, ring)
+      for i, piece in tile.pieces() {
+        line = trimmed(layout.line_of(place, piece), left, slice, ring, piece)
+        lengths.push(Length { line, holder: held.get((slice, ring, piece)), is_on_top: i > 0 })
         if piece is :meatball(_, diner) { meatballs.push((place, diner)) }
       }
     }
@@ -40,22 +51,33 @@ pub fn draw_tiles(pen: Pen, scene: Scene) {
   }
 }
 
-fn place_of(scene: Scene, slice: Slice, ring: Int) -> Place {
+fn place_of(scene: Scene, left: Plate, slice: Slice, ring: Size) -> Place {
+  var place = Place { angle: F64(slice), ring: F64(ring) }
   match scene.motion {
-    :turning(turning, past) if turning == ring => Place {
-      angle: F64(slice) + past,
-      ring: F64(ring),
+    :turning(turning, past) if turning == ring => place.angle += past
+    :sliding(progress) if not left.slices[slice][ring].is_gap() => {
+      distance = slide_distance(scene.plate.slices[slice], left.slices[slice], ring)
+      place.ring -= F64(distance) * slid(progress)
     }
-    else => Place { angle: F64(slice), ring: F64(ring) }
+    else => {}
   }
+
+  place
 }
 
-// Who has hold of each piece, by its slice and ring.
+// Who has hold of each piece, by its slice and ring. Two who share a noodle get half each.
 fn holders(plate: Plate) -> Map<(Int, Int, Piece), Diner> {
   var found = Map<(Int, Int, Piece), Diner>()
   for seat in 0..slice_count {
     diner = plate.seats[seat] else continue
-    for step in follow(plate, seat).steps { found[(step.slice, step.ring, step.piece)] = diner }
+    noodle = follow(plate, seat)
+    count = if noodle.ending is :fork(_) {
+      noodle.steps.size.ceil_div(2)
+    } else {
+      noodle.steps.size
+    }
+
+    for step in noodle.steps[..count] { found[(step.slice, step.ring, step.piece)] = diner }
   }
 
   found

@@ -3,6 +3,7 @@ import ../picture/layout { Layout, angle_of, table_point }
 import ../picture/point { Point }
 import ./grip { Drag, Grip }
 import ./session
+import ./show
 
 pub var grip: Grip? = none
 var drag: Drag? = none
@@ -24,6 +25,7 @@ pub fn press(event: PointerEvent) {
   if event.button != 0 or is_second_finger { return }
   point = point_of(event)
   ring = ring_under(point) else return
+  show.skip()
   @grip = Grip { ring }
   @drag = Drag { pointer: event.id, angle: angle_of(point) }
 }
@@ -48,11 +50,11 @@ pub fn interrupt(event: PointerEvent) {
 fn let_go() {
   held = @grip.take() else return
   @drag = none
-  if held.twist() is some(twist) { session.play(twist) }
+  session.play(held)
 }
 
 // Gives up the ring without taking a turn.
 pub fn drop() {
-  @grip = none
   @drag = none
+  if @grip.take() is some(held) { session.put_back(held) }
 }

@@ -2,8 +2,10 @@
 import extra/undo
 import ../rules/game { Game }
 import ../rules/menu { Dish, dishes }
-import ../rules/plate { Twist }
 import ../rules/turn { stages }
+import ./beats { beats_of_turn, spring_back }
+import ./grip { Grip }
+import ./show
 import ./words { story_of }
 
 pub var dish: Dish = dishes[0]
@@ -14,19 +16,27 @@ var history = undo.History<Game>.new()
 pub live can_undo = @history.can_undo()
 pub live is_won = @game.plate.is_everyone_fed()
 
-pub fn play(twist: Twist) {
+// Lets go of a ring. The turn is taken at once, and the show then catches up with it.
+pub fn play(grip: Grip) {
+  twist = grip.twist() else return put_back(grip)
   before = copy @game
   if @game.play(twist) { @history.record(before) }
-  @news = story_of(stages(before.plate, twist))
+  plates = stages(before.plate, twist)
+  @news = story_of(plates)
+  show.start(beats_of_turn(before.plate, grip, plates))
 }
+
+pub fn put_back(grip: Grip) { show.start([spring_back(@game.plate, grip)]) }
 
 pub fn take_back() {
   @history.undo(edit @game)
   @news = ""
+  show.skip()
 }
 
 pub fn start_over() {
   @game = Game(@dish.puzzle)
   @history.clear()
   @news = ""
+  show.skip()
 }

@@ -11,7 +11,8 @@
   box-shadow: 0 8px 24px rgb(0 0 0 / 0.35);
 }
 
-h2 { font-size: 1.7rem; line-height: 1.1 }
+h2, p, dl { margin: 0 }
+h2 { font: 700 1.7rem / 1.1 var(--font-heading) }
 
 .score { display: flex; border-block: 1px solid var(--rule); padding-block: 0.6rem; text-align: center }
 .score div { flex: 1 }

@@ -4,6 +4,7 @@ import ../picture/painter { paint }
 import ../picture/scene { Scene }
 import ../play/hands
 import ../play/session
+import ../play/show
 
 fn current_scene() -> Scene {
   scene = Scene {
@@ -12,6 +13,7 @@ fn current_scene() -> Scene {
     lit_ring: hands.lit_ring,
   }
 
+  if show.beat is some(beat) { return beat.scene(scene.party, show.progress) }
   if hands.grip is some(grip) { scene.turned(grip.ring, grip.turned) } else { scene }
 }
 
