@@ -32,9 +32,20 @@ main {
   padding-inline-end: 1.5rem;
 }
 
-main > header { grid-area: header; margin-bottom: 1.25rem }
+main > header { grid-area: header; display: flex; align-items: end; gap: 0.4rem; margin-bottom: 1.25rem }
+
+main > header button {
+  min-height: 2.5rem;
+  background: rgb(0 0 0 / 0.3);
+  color: var(--paper);
+}
+
+main > header button:hover { background: rgb(0 0 0 / 0.5) }
+
+dialog { background: var(--paper); color: var(--ink) }
 
 h1 {
+  flex: 1;
   margin: 0;
   color: var(--pasta);
   font-size: 4rem;
@@ -48,9 +59,9 @@ h1 small { display: block; color: var(--paper); font-size: 0.42em; font-weight: 
 
 .setting { grid-area: plate; align-self: center; position: relative }
 
-canvas { display: block; width: 100%; aspect-ratio: 1; touch-action: none; user-select: none }
-canvas.can-grab { cursor: grab }
-canvas.grabbing { cursor: grabbing }
+#plate { display: block; width: 100%; aspect-ratio: 1; touch-action: none; user-select: none }
+#plate.can-grab { cursor: grab }
+#plate.grabbing { cursor: grabbing }
 
 /* On a tall screen the card goes under the plate. */
 @media (max-aspect-ratio: 1 / 1) {

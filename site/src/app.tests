@@ -1,5 +1,7 @@
-import test_tabs { css, open_blank_tab, open_tab, wait }
-import ./player { canvas, color, hold, inner, news, outer, party, point_at, spot, turns, twist }
+import test_tabs { css, open_blank_tab, wait }
+import ./player {
+  best, canvas, color, hold, inner, news, order, outer, party, sit_down, spot, turns, twist,
+}
 
 with test_tabs
 
@@ -8,7 +10,7 @@ const green = "#8fe05a"
 const bare = "#efe4cc"
 
 test "two twists feed the first table, and Undo and Restart go back" {
-  tab = open_tab("/")
+  tab = sit_down()
   expect party(tab) == ["Alba is hungry", "Basil is hungry"] and tab.is_disabled("Undo")
   twist(tab, outer, 3.0)
   expect turns(tab) == "1" and news(tab) == "Slurp! That fed Basil."
@@ -21,7 +23,7 @@ test "two twists feed the first table, and Undo and Restart go back" {
 }
 
 test "the noodle on a fork has its diner's color, and follows a ring that's held" {
-  tab = open_tab("/")
+  tab = sit_down()
 
   // Basil's noodle runs along the arc in slice 3, and the crossing in slice 6 is nobody's.
   expect color(tab, 3.0, outer) == green and color(tab, 6.0, outer) == pasta
@@ -33,7 +35,7 @@ test "the noodle on a fork has its diner's color, and follows a ring that's held
 }
 
 test "a ring that's let go where it began, or a press that misses, costs no turn" {
-  tab = open_tab("/")
+  tab = sit_down()
   twist(tab, outer, 0.4)
   twist(tab, outer, 8.0)
   twist(tab, 30.0, 2.0)
@@ -63,7 +65,7 @@ test "a second finger is ignored, and a touch that's canceled costs no turn" {
 }
 
 test "emptied tiles vanish, the tile outside slides in, and a strand that shared a tile stays" {
-  tab = open_tab("/")
+  tab = sit_down()
   twist(tab, outer, 3.0)
   wait(3s)
 
@@ -76,11 +78,57 @@ test "emptied tiles vanish, the tile outside slides in, and a strand that shared
 }
 
 test "a ring can be taken hold of in the middle of a slurp" {
-  tab = open_tab("/")
+  tab = sit_down()
   twist(tab, outer, 3.0)
   wait(400ms)
   twist(tab, inner, 1.0)
   tab.click("Undo")
   tab.click("Undo")
   expect turns(tab) == "0" and color(tab, 3.0, outer) == green
+}
+
+test "a twist that joins two diners springs back, and costs nothing" {
+  tab = sit_down()
+  order(tab, "Bella Notte")
+  twist(tab, outer, 4.0)
+  expect news(tab) == "Alba and Basil would share a noodle! That twist doesn't count."
+  wait(3s)
+  expect turns(tab) == "0" and tab.is_disabled("Undo")
+}
+
+test "the bill shows the stars, and only the best score is kept" {
+  tab = sit_down()
+  expect best(tab) == "–"
+  for (radius, notches) in [(outer, 3.0), (inner, 1.0), (inner, 3.0)] {
+    twist(tab, radius, notches)
+  }
+
+  wait(3s)
+  expect tab.texts(css(".bill p")) == ["You took 3 turns, and par is 2."]
+  expect tab.attribute(css(".bill .stars"), "aria-label") == "2 of 3 stars" and best(tab) == "3"
+
+  // A finished plate can't be twisted.
+  twist(tab, 330.0, 1.0)
+  expect turns(tab) == "3"
+
+  tab.click("Try again")
+  for (radius, notches) in [(outer, 3.0), (inner, 4.0)] { twist(tab, radius, notches) }
+  tab.click("Undo")
+  for (radius, notches) in [(inner, 1.0), (inner, 3.0)] { twist(tab, radius, notches) }
+  wait(3s)
+  expect turns(tab) == "3" and best(tab) == "2"
+
+  tab.click("Next plate")
+  tab.reload()
+  expect tab.texts(css(".order h2")) == ["Meet Me Halfway"] and tab.texts(css("#par")) == ["3"]
+  expect best(tab) == "–" and tab.is_disabled("Undo")
+  tab.click("Menu")
+  expect tab.is_visible("3 of 60 stars") and tab.count(css(".dish .earned")) == 3
+}
+
+test "saved scores that can't be read are ignored" {
+  tab = sit_down()
+  tab.store(:local, "noodles", "\{\"last_dish\": 7")
+  tab.reload()
+  expect tab.texts(css(".order h2")) == ["Table for Two"]
 }

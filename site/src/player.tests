@@ -1,11 +1,19 @@
 // A player's hands and eyes, for the page tests. The sums here are done apart from the page's own.
-import test_tabs { BrowserTab, TestColor, css, wait }
+import test_tabs { BrowserTab, TestColor, css, open_tab, wait }
 
 pub const canvas = "#plate"
 
 // The middles of the rings on a plate that has two, in the canvas's 1,050 units.
 pub const outer = 284.0
 pub const inner = 152.0
+
+// Every frame is really painted, so a small window and a low frame rate keep the tests quick.
+pub fn sit_down() -> BrowserTab {
+  tab = open_tab("/")
+  tab.resize(900, 600)
+  tab.set_frame_rate(10)
+  tab
+}
 
 // Seat 0 is 22.5 degrees clockwise from the top, and each notch is 45 more.
 pub fn spot(tab: BrowserTab, notches: F64, radius: F64) -> (F64, F64) {
@@ -32,11 +40,18 @@ pub fn twist(tab: BrowserTab, radius: F64, notches: F64) {
 }
 
 pub fn color(tab: BrowserTab, notches: F64, radius: F64) -> Text {
-  wait(50ms)
+  wait(200ms)
   (x, y) = spot(tab, notches, radius)
   TestColor { r, g, b, .. } = tab.color_at(css(canvas), x, y)
   "#{r.hex(2)}{g.hex(2)}{b.hex(2)}"
 }
+
+pub fn order(tab: BrowserTab, dish: Str) {
+  tab.click("Menu")
+  tab.click(css(".dish", text: dish))
+}
+
+pub fn best(tab: BrowserTab) -> Text { tab.texts(css("#best")).join("") }
 
 pub fn turns(tab: BrowserTab) -> Text { tab.texts(css("#turns")).join("") }
 

@@ -21,6 +21,17 @@ pub fn spring_back(plate: Plate, grip: Grip) -> Beat {
   spin(plate, grip.ring, grip.turned, laps * F64(slice_count))
 }
 
+// A new plate gives each of its rings a little shake, which shows that they turn.
+pub fn beats_of_arrival(plate: Plate) -> List<Beat> {
+  var beats = List<Beat>()
+  for ring in reverse 0..plate.ring_count() {
+    lean = if ring % 2 == 0 { 0.2 } else { -0.2 }
+    beats.extend([spin(plate, ring, 0.0, lean), spin(plate, ring, lean, 0.0)])
+  }
+
+  beats
+}
+
 fn slurp(plate: Plate) -> Beat {
   var longest = 0
   for seat in 0..slice_count {

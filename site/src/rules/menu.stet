@@ -252,3 +252,8 @@ pub const courses: List<Course> = [
 ]
 
 pub const dishes: List<Dish> = courses.flat_map(course => course.dishes)
+
+// This is none after the last dish, and for one that isn't on the menu.
+pub fn dish_after(current: Dish) -> Dish? {
+  dishes.get(1 + try dishes.find_where(other => other.name == current.name))
+}

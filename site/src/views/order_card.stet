@@ -2,6 +2,7 @@
 import icons { Icon }
 import ../picture/colors { color_of }
 import ../play/hands
+import ../play/scores
 import ../play/session
 import ../play/words { name_of }
 import ../rules/notation { initial }
@@ -13,6 +14,10 @@ pub view OrderCard() {
     <dl class="score">
       <div><dt>"Turns"</dt><dd id="turns">{session.game.turns}</dd></div>
       <div><dt>"Par"</dt><dd id="par">{session.dish.puzzle.par()}</dd></div>
+      <div>
+        <dt>"Best"</dt>
+        <dd id="best">{scores.best_for(session.dish).map(turns => "{turns}") else "–"}</dd>
+      </div>
     </dl>
     <Party/>
     <p class="news" role="status">

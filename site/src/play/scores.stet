@@ -1,0 +1,27 @@
+// What the browser remembers between visits.
+import json { Json }
+import storage
+import ../rules/menu { Dish, dishes }
+
+data Saved { fewest_turns: Map<Text, Int> = Map(), last_dish: Text = "" }
+Saved is Json
+
+live saved = storage.slot("noodles", Saved {})
+
+pub live total_stars = dishes.sum(dish => stars_for(dish))
+
+pub fn best_for(dish: Dish) -> Int? { @saved.value.fewest_turns.get(dish.name) }
+
+pub fn stars_for(dish: Dish) -> Int { best_for(dish).map(turns => dish.puzzle.stars(turns)) else 0 }
+
+pub fn record(dish: Dish, turns: Int) {
+  @saved.change(
+    it => it.fewest_turns[dish.name] = min(turns, it.fewest_turns.get(dish.name) else turns)
+  )
+}
+
+pub fn last_dish() -> Dish {
+  dishes.first_where(dish => dish.name == @saved.value.last_dish) else dishes[0]
+}
+
+pub fn remember(dish: Dish) { @saved.change(it => it.last_dish = copy dish.name) }
