@@ -1,15 +1,19 @@
 import icons { Icon }
+import widgets/shortcuts
+import ./play/commands
 import ./play/hands
 import ./play/session
 import ./play/show
 import ./views/bill { Bill }
+import ./views/help_dialog { HelpDialog }
 import ./views/menu_dialog { MenuDialog }
 import ./views/order_card { OrderCard }
 import ./views/plate_canvas { PlateCanvas }
 
-type Popup = menu
+type Popup = menu | help
 
 var popup: Popup? = none
+var keys = shortcuts.Listener()
 
 fn open(chosen: Popup) {
   hands.drop()
@@ -17,10 +21,16 @@ fn open(chosen: Popup) {
 }
 
 view Page() {
-  <main class="light">
+  <main
+    class="light"
+    on.keydown={if @keys.press(event, commands.available) is some(move) { commands.run(move) }}
+  >
     <header>
       <h1><small>"One Plate of "</small>"Noodles"</h1>
       <button on.click={open(:menu)}><Icon name={icons.book_open}/>"Menu"</button>
+      <button class="icon" aria-label="How to play" on.click={open(:help)}>
+        <Icon name={icons.circle_question_mark}/>
+      </button>
     </header>
     <div class="setting">
       <PlateCanvas/>
@@ -36,5 +46,6 @@ view Page() {
         on.close={@popup = none}
       />
     }
+    if @popup == Popup.help { <HelpDialog on.close={@popup = none}/> }
   </main>
 }

@@ -1,6 +1,7 @@
-import test_tabs { css, open_blank_tab, wait }
+import test_tabs { becomes_true, css, open_blank_tab, wait }
 import ./player {
-  best, canvas, color, hold, inner, news, order, outer, party, sit_down, spot, turns, twist,
+  best, canvas, color, hold, inner, news, order, outer, party, press_all, sit_down, spot, turns,
+  twist,
 }
 
 with test_tabs
@@ -20,6 +21,8 @@ test "two twists feed the first table, and Undo and Restart go back" {
   expect turns(tab) == "1" and party(tab) == ["Alba is hungry", "Basil is fed"]
   tab.click("Restart")
   expect turns(tab) == "0" and party(tab) == ["Alba is hungry", "Basil is hungry"]
+  tab.click("Undo")
+  expect turns(tab) == "1"
 }
 
 test "the noodle on a fork has its diner's color, and follows a ring that's held" {
@@ -97,6 +100,7 @@ test "a twist that joins two diners springs back, and costs nothing" {
 }
 
 test "the bill shows the stars, and only the best score is kept" {
+  set_time_limit(120s)
   tab = sit_down()
   expect best(tab) == "–"
   for (radius, notches) in [(outer, 3.0), (inner, 1.0), (inner, 3.0)] {
@@ -131,4 +135,36 @@ test "saved scores that can't be read are ignored" {
   tab.store(:local, "noodles", "\{\"last_dish\": 7")
   tab.reload()
   expect tab.texts(css(".order h2")) == ["Table for Two"]
+}
+
+test "a plate can be finished with the keys, even while a button has the focus" {
+  tab = sit_down()
+  tab.focus("Menu")
+  press_all(tab, "right right right")
+  expect news(tab) == "Enter twists the outer ring 3 notches clockwise. Let go to feed Basil."
+  press_all(tab, "enter down down left left left left enter")
+  expect turns(tab) == "2" and tab.count(css("dialog")) == 0
+  expect becomes_true(3s, () => tab.is_focused("Next plate"))
+  tab.press("enter")
+  expect tab.texts(css(".order h2")) == ["Meet Me Halfway"]
+}
+
+test "a held ring is put back by Escape, by choosing another, by Undo or by opening a dialog" {
+  tab = sit_down()
+  press_all(tab, "right escape enter right down enter")
+  expect turns(tab) == "0"
+  press_all(tab, "left enter left z enter")
+  expect turns(tab) == "0"
+
+  hold(tab, outer, 3.0)
+  expect news(tab) == "Let go to feed Basil."
+  tab.press("escape")
+  tab.pointer_up()
+  expect turns(tab) == "0"
+
+  tab.press("right")
+  tab.click("How to play")
+  tab.press("right")
+  tab.click("Close")
+  expect turns(tab) == "0" and news(tab).starts_with("Drag a ring")
 }

@@ -58,3 +58,7 @@ pub fn turns(tab: BrowserTab) -> Text { tab.texts(css("#turns")).join("") }
 pub fn news(tab: BrowserTab) -> Text { tab.texts(css(".news")).join("") }
 
 pub fn party(tab: BrowserTab) -> List<Text> { tab.texts(css(".who")) }
+
+pub fn press_all(tab: BrowserTab, keys: Str) {
+  for key in keys.words() { tab.press(key) }
+}

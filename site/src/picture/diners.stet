@@ -49,7 +49,7 @@ fn mood_of(scene: Scene, sitter: Sitter) -> Mood {
 
 fn draw_fork_of(pen: Pen, scene: Scene, sitter: Sitter) {
   mood = mood_of(scene, sitter)
-  if mood is :content | :slurping { return }
+  if mood is :content | :slurping | :smitten { return }
   draw_fork(
     pen,
     sitter.seat,

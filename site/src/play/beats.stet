@@ -11,7 +11,7 @@ pub type Act = spin(ring: Size, from: F64, to: F64) | slurp | slide | kiss
 
 pub data Beat { plate: Plate, act: Act, seconds: F64, is_rewinding: Bool = false }
 
-fn spin(plate: Plate, ring: Size, from: F64, to: F64) -> Beat {
+pub fn spin(plate: Plate, ring: Size, from: F64, to: F64) -> Beat {
   Beat { plate, act: :spin(ring, from, to), seconds: 0.1 + 0.13 * (to - from).abs() }
 }
 

@@ -1,6 +1,7 @@
-// Turns what the player does with the pointer into twists.
+// Turns what the player does with the pointer or the keys into twists.
 import ../picture/layout { Layout, angle_of, table_point }
 import ../picture/point { Point }
+import ./beats { spin }
 import ./grip { Drag, Grip }
 import ./session
 import ./show
@@ -9,8 +10,23 @@ pub var grip: Grip? = none
 var drag: Drag? = none
 var hovered: Point? = none
 
-// The ring that's held, or else the one that a press would take hold of.
-pub live lit_ring = if @grip is some(grip) { some(grip.ring) } else { ring_under(@hovered) }
+// The ring that the arrow keys will twist, counting from 0 at the rim.
+var chosen_depth: Int? = none
+
+live ring_count = session.game.plate.ring_count()
+live chosen_ring = @chosen_depth.map(depth => max(@ring_count - 1 - depth, 0))
+pub live is_using_keys = @grip is not none and @drag is none
+
+pub live hovered_ring = ring_under(@hovered)
+
+// The ring that's held, or else the one that a press or a key would take hold of.
+pub live lit_ring = ring_to_light()
+
+fn ring_to_light() -> Size? {
+  if session.is_won { return none }
+  if @grip is some(grip) { return grip.ring }
+  @chosen_ring else try @hovered_ring
+}
 
 fn ring_under(point: Point?) -> Size? {
   if session.is_won { none } else { Layout.of(session.game.plate).ring_under(try point) }
@@ -26,11 +42,13 @@ pub fn press(event: PointerEvent) {
   point = point_of(event)
   ring = ring_under(point) else return
   show.skip()
+  @chosen_depth = none
   @grip = Grip { ring }
   @drag = Drag { pointer: event.id, angle: angle_of(point) }
 }
 
 pub fn move(event: PointerEvent) {
+  if @grip is none { @chosen_depth = none }
   @hovered = if event.touch { none } else { point_of(event) }
   if edit @drag is some(drag) and drag.pointer == event.id and edit @grip is some(grip) {
     grip.turned += drag.move_to(point_of(event))
@@ -47,7 +65,23 @@ pub fn interrupt(event: PointerEvent) {
   if @drag?.pointer == event.id { drop() }
 }
 
-fn let_go() {
+// The first press only lights the outer ring.
+pub fn choose_ring(outward: Int) {
+  if @drag is not none { return }
+  drop()
+  @chosen_depth =
+    @chosen_ring.map(ring => @ring_count - 1 - (ring + outward).clamp(0, @ring_count - 1)) else 0
+}
+
+pub fn nudge(notches: F64) {
+  if @drag is not none or session.is_won { return }
+  if @chosen_depth is none { @chosen_depth = 0 }
+  held = @grip else Grip { ring: @chosen_ring else return }
+  @grip = Grip { ..held, turned: held.turned + notches }
+  show.start([spin(session.game.plate, held.ring, held.turned, held.turned + notches)])
+}
+
+pub fn let_go() {
   held = @grip.take() else return
   @drag = none
   session.play(held)

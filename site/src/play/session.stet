@@ -21,6 +21,7 @@ pub fn serve(take next: Dish) {
   @dish = next
   scores.remember(@dish)
   start_over()
+  @history.clear()
   show.start(beats_of_arrival(@game.plate))
 }
 
@@ -43,9 +44,10 @@ pub fn take_back() {
   show.skip()
 }
 
+// Undo takes this back too, since a key for it is easily pressed by mistake.
 pub fn start_over() {
+  if @game.turns > 0 { @history.record(@game) }
   @game = Game(@dish.puzzle)
-  @history.clear()
   @news = ""
   show.skip()
 }

@@ -10,6 +10,11 @@ pub type Slice = Int where 0 <= it < slice_count
 pub type Notches = Int where 1 <= it < slice_count
 pub data Twist { ring: Size, notches: Notches }
 
+// The same twist in as few notches as it can be made, where a negative number is counterclockwise.
+pub fn Twist.shorter_way(self) -> Int {
+  if 2 * @notches <= slice_count { @notches } else { @notches - slice_count }
+}
+
 // Each slice lists its tiles from the center outward. A seat holds a diner who's still hungry.
 pub data Plate { slices: List<List<Tile>>, seats: List<Diner?> }
   where seats.size == slice_count

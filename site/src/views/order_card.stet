@@ -1,9 +1,10 @@
 // The card beside the plate, with the score so far and who's still hungry.
 import icons { Icon }
 import ../picture/colors { color_of }
-import ../play/hands
+import ../play/commands
 import ../play/scores
 import ../play/session
+import ../play/waiter
 import ../play/words { name_of }
 import ../rules/notation { initial }
 import ../rules/tile { Diner }
@@ -20,26 +21,12 @@ pub view OrderCard() {
       </div>
     </dl>
     <Party/>
-    <p class="news" role="status">
-      {if session.news.is_empty() { session.dish.note } else { session.news }}
-    </p>
+    <p class="news" role="status">{waiter.remark}</p>
     <div class="actions">
-      <button
-        disabled={not session.can_undo}
-        on.click={
-          hands.drop()
-          session.take_back()
-        }
-      >
+      <button disabled={not session.can_undo} on.click={commands.run(:undo)}>
         <Icon name={icons.undo_2}/>"Undo"
       </button>
-      <button
-        disabled={not session.can_undo}
-        on.click={
-          hands.drop()
-          session.start_over()
-        }
-      >
+      <button disabled={session.game.turns == 0} on.click={commands.run(:restart)}>
         <Icon name={icons.rotate_ccw}/>"Restart"
       </button>
     </div>

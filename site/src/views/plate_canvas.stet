@@ -7,13 +7,12 @@ import ../play/session
 import ../play/show
 
 fn current_scene() -> Scene {
-  scene = Scene {
-    plate: session.game.plate,
-    party: session.dish.puzzle.plate.seats,
-    lit_ring: hands.lit_ring,
+  party = session.dish.puzzle.plate.seats
+  if show.beat is some(beat) {
+    return Scene { ..beat.scene(party, show.progress), lit_ring: hands.grip?.ring }
   }
 
-  if show.beat is some(beat) { return beat.scene(scene.party, show.progress) }
+  scene = Scene { plate: session.game.plate, party, lit_ring: hands.lit_ring }
   if hands.grip is some(grip) { scene.turned(grip.ring, grip.turned) } else { scene }
 }
 
@@ -39,9 +38,9 @@ pub view PlateCanvas() {
   <canvas
     id="plate"
     role="img"
-    aria-label="The plate"
-    class.can-grab={hands.lit_ring is not none}
-    class.grabbing={hands.grip is not none}
+    aria-label="A plate of noodles with {session.game.plate.ring_count()} rings"
+    class.can-grab={hands.hovered_ring is not none}
+    class.grabbing={hands.grip is not none and not hands.is_using_keys}
     on.mount={await keep_painting(element)}
     on.pointerdown={hands.press(event)}
     on.pointermove={hands.move(event)}
