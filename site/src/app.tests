@@ -168,3 +168,36 @@ test "a held ring is put back by Escape, by choosing another, by Undo or by open
   tab.click("Close")
   expect turns(tab) == "0" and news(tab).starts_with("Drag a ring")
 }
+
+test "hints follow the recipe, and find a new way once the player has left it" {
+  tab = sit_down()
+  tab.click("Hint")
+  expect news(tab) == "Twist the outer ring 3 notches clockwise. You can finish in 2 more turns."
+  expect color(tab, 3.0, outer) == "#ffffff"
+  twist(tab, outer, 3.0)
+  expect news(tab) == "Slurp! That fed Basil."
+
+  // The recipe's last twist is 4 notches, and this makes 1 of them.
+  twist(tab, inner, 1.0)
+  tab.click("Hint")
+  wait(1s)
+  expect news(tab) == "Twist the inner ring 3 notches clockwise. You can finish in 1 more turn."
+
+  // A hint isn't given again unless it's asked for.
+  tab.click("Restart")
+  expect news(tab).starts_with("Drag a ring") and color(tab, 3.0, outer) == green
+}
+
+test "the player is told when a slurp has left someone with no way to eat" {
+  tab = sit_down()
+  order(tab, "Two for One")
+  twist(tab, inner, -3.0)
+  expect news(tab).starts_with("Slurp!")
+  dead_end = "What's left can't feed everyone now. Undo, and try another way."
+  expect becomes_true(4s, () => news(tab) == dead_end)
+  tab.click("Hint")
+  expect news(tab) == dead_end
+  tab.click("Undo")
+  twist(tab, outer, -2.0)
+  expect party(tab) == ["Alba is fed", "Basil is fed"] and news(tab).contains("and the slide fed")
+}

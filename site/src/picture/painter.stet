@@ -1,5 +1,6 @@
 // Paints the whole table.
 import browser
+import ./arrow { draw_arrow }
 import ./china { draw_plate }
 import ./diners { draw_diners }
 import ./layout { Layout, table_radius }
@@ -17,4 +18,5 @@ pub fn paint(pen: Pen, scene: Scene) {
   draw_plate(pen, Layout.of(scene.plate))
   draw_tiles(pen, scene)
   draw_diners(pen, scene)
+  if scene.arrow is some(arrow) { draw_arrow(pen, Layout.of(scene.plate), arrow) }
 }

@@ -11,12 +11,16 @@ pub type Motion =
   | sliding(F64)
   | kissing(F64)
 
+// An arrow along a ring, between two angles.
+pub data Arrow { ring: Size, from: F64, to: F64 }
+
 pub data Scene {
   plate: Plate,
   // Who sits where, including those who've eaten.
   party: List<Diner?>,
   motion: Motion = :still,
   lit_ring: Size? = none,
+  arrow: Arrow? = none,
 }
 
 // How far a movement has got, if it runs from `start` to `end` of a motion, gently at both ends.

@@ -1,9 +1,19 @@
 // What the keys do. The same list is shown in the help.
 import widgets/shortcuts { Command }
+import ./chef
 import ./hands
 import ./session
 
-pub type Move = outward | inward | clockwise | counterclockwise | let_go | put_back | undo | restart
+pub type Move =
+  | outward
+  | inward
+  | clockwise
+  | counterclockwise
+  | let_go
+  | put_back
+  | undo
+  | restart
+  | hint
 
 pub const all: List<Command<Move>> = [
   Command { id: :outward, label: "Choose the next ring out", keys: "up" },
@@ -14,6 +24,7 @@ pub const all: List<Command<Move>> = [
   Command { id: :put_back, label: "Put the ring back", keys: "escape" },
   Command { id: :undo, label: "Undo", keys: "z" },
   Command { id: :restart, label: "Restart", keys: "r" },
+  Command { id: :hint, label: "Hint", keys: "h" },
 ]
 
 // Unless a ring is held, Enter is left to whichever button has the focus.
@@ -28,6 +39,10 @@ pub fn run(move: Move) {
     :counterclockwise => hands.nudge(-1.0)
     :let_go => hands.let_go()
     :put_back => hands.drop()
+    :hint => {
+      hands.drop()
+      chef.ask()
+    }
     :undo => {
       hands.drop()
       session.take_back()

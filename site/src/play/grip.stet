@@ -1,6 +1,7 @@
 // A ring that the player has hold of. Nothing counts until it's let go.
 import ../picture/layout { angle_of }
 import ../picture/point { Point, center }
+import ../picture/scene { Arrow }
 import ../rules/plate { Notches, Twist, slice_count }
 
 // `turned` is in notches clockwise, and keeps counting past a full circle.
@@ -11,6 +12,16 @@ pub fn Grip.nearest_notch(self) -> Int { @turned.round().to_int_clamped() }
 // This is none if the ring is back where it began.
 pub fn Grip.twist(self) -> Twist? {
   Twist { ring: @ring, notches: try Notches.of(@nearest_notch().floor_mod(slice_count)) }
+}
+
+// The arrow for a hint. Its tail is carried along with the ring, and it goes once that's in place.
+pub fn arrow_for(hint: Twist, grip: Grip?) -> Arrow? {
+  to = F64(hint.shorter_way())
+  held = grip else Grip { ring: hint.ring }
+  if held.ring != hint.ring { return Arrow { ring: hint.ring, from: 0.0, to } }
+  if held.twist() == hint { return none }
+  laps = ((held.turned - to / 2.0) / F64(slice_count)).round()
+  Arrow { ring: hint.ring, from: held.turned - laps * F64(slice_count), to }
 }
 
 // The pointer that's dragging a ring, and where it last was.

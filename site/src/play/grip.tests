@@ -12,3 +12,11 @@ test "a drag adds up all the way round, and ignores the center" {
   expect drag.move_to(point_at(5.0, 10.0)) == 0.0
   expect drag.move_to(point_at(1.0, 300.0)).is_near(-1.0, 0.001)
 }
+
+test "a hint's arrow runs from where the ring is to where it should be" {
+  hint = Twist { ring: 1, notches: 6 }
+  expect arrow_for(hint, none) == Arrow { ring: 1, from: 0.0, to: -2.0 }
+  expect arrow_for(hint, Grip { ring: 0, turned: 1.0 }) == Arrow { ring: 1, from: 0.0, to: -2.0 }
+  expect arrow_for(hint, Grip { ring: 1, turned: 7.0 }) == Arrow { ring: 1, from: -1.0, to: -2.0 }
+  expect arrow_for(hint, Grip { ring: 1, turned: -2.2 }) is none
+}

@@ -1,10 +1,20 @@
 // Chooses the one thing that's most worth saying to the player just now.
+import ./chef
 import ./hands
 import ./session
 import ./words { prospect_of, twist_in_words }
 
-pub live remark: Text = about_the_grip()
-  else if session.news.is_empty() { session.dish.note } else { session.news }
+pub live remark = most_pressing()
+
+fn most_pressing() -> Text {
+  if about_the_grip() is some(words) { return words }
+  if chef.is_dead_end {
+    return "What's left can't feed everyone now. Undo, and try another way."
+  }
+
+  if chef.is_asked { return from_the_chef() }
+  if session.news.is_empty() { session.dish.note } else { session.news }
+}
 
 fn about_the_grip() -> Text? {
   twist = try hands.grip?.twist()
@@ -15,4 +25,11 @@ fn about_the_grip() -> Text? {
   }
 
   if prospect.is_empty() { none } else { prospect }
+}
+
+fn from_the_chef() -> Text {
+  verdict = chef.verdict else return "The chef is thinking…"
+  :found(way) = verdict else return "The chef is stumped. Undo or restart, and ask again."
+  twist = twist_in_words(way[0], session.game.plate.ring_count())
+  "Twist {twist}. You can finish in {way.size.with_noun("more turn", "more turns")}."
 }

@@ -21,6 +21,17 @@ pub fn Puzzle.checked(take plate: Plate, take recipe: List<Twist>) -> Puzzle? {
   if is_at_rest(plate) and feeds_everyone(plate, recipe) { Puzzle { plate, recipe } } else { none }
 }
 
+// What remains of the recipe, if following it leads through this plate.
+pub fn Puzzle.recipe_from(self, current: Plate) -> List<Twist>? {
+  var plate = copy @plate
+  for done, twist in @recipe {
+    if plate == current { return @recipe[done..] }
+    plate = try after_turn(plate, twist)
+  }
+
+  if plate == current { [] } else { none }
+}
+
 pub fn Puzzle.par(self) -> Int { @recipe.size }
 
 // Par earns three stars, and up to two turns more earns two.

@@ -1,6 +1,7 @@
 // The card beside the plate, with the score so far and who's still hungry.
 import icons { Icon }
 import ../picture/colors { color_of }
+import ../play/chef
 import ../play/commands
 import ../play/scores
 import ../play/session
@@ -23,11 +24,18 @@ pub view OrderCard() {
     <Party/>
     <p class="news" role="status">{waiter.remark}</p>
     <div class="actions">
-      <button disabled={not session.can_undo} on.click={commands.run(:undo)}>
+      <button
+        class.primary={chef.is_dead_end}
+        disabled={not session.can_undo}
+        on.click={commands.run(:undo)}
+      >
         <Icon name={icons.undo_2}/>"Undo"
       </button>
       <button disabled={session.game.turns == 0} on.click={commands.run(:restart)}>
         <Icon name={icons.rotate_ccw}/>"Restart"
+      </button>
+      <button disabled={session.is_won} on.click={commands.run(:hint)}>
+        <Icon name={icons.chef_hat}/>"Hint"
       </button>
     </div>
   </section>

@@ -2,6 +2,8 @@
 import browser
 import ../picture/painter { paint }
 import ../picture/scene { Scene }
+import ../play/chef
+import ../play/grip { arrow_for }
 import ../play/hands
 import ../play/session
 import ../play/show
@@ -12,7 +14,8 @@ fn current_scene() -> Scene {
     return Scene { ..beat.scene(party, show.progress), lit_ring: hands.grip?.ring }
   }
 
-  scene = Scene { plate: session.game.plate, party, lit_ring: hands.lit_ring }
+  arrow = if chef.hint is some(hint) { arrow_for(hint, hands.grip) } else { none }
+  scene = Scene { plate: session.game.plate, party, lit_ring: hands.lit_ring, arrow }
   if hands.grip is some(grip) { scene.turned(grip.ring, grip.turned) } else { scene }
 }
 

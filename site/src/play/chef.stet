@@ -1,0 +1,52 @@
+// The chef gives hints, and notices when a plate can no longer be finished.
+import ../rules/plate { Plate, Twist }
+import ../rules/search { Search, Verdict }
+import ./session
+import ./show
+
+const positions_per_frame = 1000
+const max_positions = 400_000
+
+// Both of these name the plate that they're about, so that neither can outlive it.
+var asked_about: Plate? = none
+var opinion: (Plate, Verdict)? = none
+
+pub live is_asked = @asked_about == session.game.plate
+pub live verdict: Verdict? = current_verdict()
+pub live is_dead_end = @verdict == Verdict.impossible
+pub live hint: Twist? = if @is_asked and @verdict is some(:found(way)) { way.first() } else { none }
+
+// Twists alone can be taken back by twisting, so only a slurp can lead to a dead end.
+live has_anyone_eaten = session.game.plate.seats != session.dish.puzzle.plate.seats
+
+pub fn ask() {
+  if not session.is_won { @asked_about = session.game.plate }
+}
+
+fn current_verdict() -> Verdict? {
+  plate = session.game.plate
+  if session.dish.puzzle.recipe_from(plate) is some(rest) { return :found(rest) }
+  (subject, found) = try @opinion
+  if subject == plate { found } else { none }
+}
+
+task forget_the_question {
+  restart on session.game
+
+  if not @is_asked { @asked_about = none }
+}
+
+task think {
+  run while @verdict is none and (@is_asked or @has_anyone_eaten) and not show.is_playing
+  restart on session.game
+
+  plate = copy session.game.plate
+  var search = Search(plate, max_positions)
+  loop {
+    _ = await Window.next_frame()
+    if search.advance(positions_per_frame) is some(found) {
+      @opinion = (plate, found)
+      return
+    }
+  }
+}
