@@ -1,7 +1,7 @@
-import test_tabs { becomes_true, css, open_blank_tab, wait }
+import test_tabs { BrowserTab, becomes_true, css, open_blank_tab, wait }
 import ./player {
-  best, canvas, color, hold, inner, news, order, outer, party, press_all, sit_down, spot, turns,
-  twist,
+  best, canvas, color, follow_hint, hold, inner, news, order, outer, party, press_all, sit_down,
+  spot, turns, twist,
 }
 
 with test_tabs
@@ -200,4 +200,31 @@ test "the player is told when a slurp has left someone with no way to eat" {
   tab.click("Undo")
   twist(tab, outer, -2.0)
   expect party(tab) == ["Alba is fed", "Basil is fed"] and news(tab).contains("and the slide fed")
+}
+
+fn order_special(tab: BrowserTab) -> Text {
+  tab.click("Menu")
+  expect becomes_true(60s, () => tab.count(css(".special .dish")) == 1)
+  tab.click(css(".special .dish"))
+  tab.texts(css(".order h2"))[0]
+}
+
+test "the special follows the player's own date, and the hints finish it in par" {
+  set_time_limit(120s)
+
+  // These two zones are 25 hours apart, so they never have the same date.
+  east = sit_down(zone: "Pacific/Kiritimati")
+  ahead = order_special(east)
+  east.close()
+  tab = sit_down(zone: "Pacific/Pago_Pago")
+  expect order_special(tab) != ahead
+
+  for _ in 0..6 {
+    if tab.is_enabled("Hint") { follow_hint(tab) }
+  }
+
+  expect becomes_true(6s, () => tab.is_visible("Perfetto!"))
+  expect [turns(tab)] == tab.texts(css("#par")) and best(tab) == turns(tab)
+  tab.click("See the menu")
+  expect tab.count(css(".special .earned")) == 3 and tab.is_visible("0 of 60 stars")
 }

@@ -1,5 +1,5 @@
 // A player's hands and eyes, for the page tests. The sums here are done apart from the page's own.
-import test_tabs { BrowserTab, TestColor, css, open_tab, wait }
+import test_tabs { BrowserTab, TestColor, css, open_blank_tab, wait }
 
 pub const canvas = "#plate"
 
@@ -8,9 +8,11 @@ pub const outer = 284.0
 pub const inner = 152.0
 
 // Every frame is really painted, so a small window and a low frame rate keep the tests quick.
-pub fn sit_down() -> BrowserTab {
-  tab = open_tab("/")
+pub fn sit_down(zone: Str = "UTC") -> BrowserTab {
+  tab = open_blank_tab(browser: zone)
+  tab.set_time_zone(zone)
   tab.resize(900, 600)
+  tab.visit("/")
   tab.set_frame_rate(10)
   tab
 }
@@ -61,4 +63,19 @@ pub fn party(tab: BrowserTab) -> List<Text> { tab.texts(css(".who")) }
 
 pub fn press_all(tab: BrowserTab, keys: Str) {
   for key in keys.words() { tab.press(key) }
+}
+
+// Does what the chef says, on a plate that has three rings.
+pub fn follow_hint(tab: BrowserTab) {
+  tab.click("Hint")
+  ["Twist", "the", ring, "ring", count, _, way, ..] =
+    news(tab).words().list() else panic("{news(tab)}")
+  radius = match ring {
+    "outer" => 306.0
+    "middle" => 218.0
+    else => 130.0
+  }
+
+  notches = count.to_float() else panic("{news(tab)}")
+  twist(tab, radius, if way == "clockwise." { notches } else { -notches })
 }

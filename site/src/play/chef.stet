@@ -1,10 +1,12 @@
 // The chef gives hints, and notices when a plate can no longer be finished.
 import ../rules/plate { Plate, Twist }
 import ../rules/search { Search, Verdict }
+import ./hands
 import ./session
 import ./show
 
-const positions_per_frame = 1000
+// This many take about 8 ms on a laptop.
+pub const positions_per_frame = 2500
 const max_positions = 400_000
 
 // Both of these name the plate that they're about, so that neither can outlive it.
@@ -44,6 +46,9 @@ task think {
   var search = Search(plate, max_positions)
   loop {
     _ = await Window.next_frame()
+
+    // The search waits while a ring is held, so that it never makes a drag stutter.
+    if hands.grip is not none { continue }
     if search.advance(positions_per_frame) is some(found) {
       @opinion = (plate, found)
       return

@@ -24,4 +24,7 @@ pub fn last_dish() -> Dish {
   dishes.first_where(dish => dish.name == @saved.value.last_dish) else dishes[0]
 }
 
-pub fn remember(dish: Dish) { @saved.change(it => it.last_dish = copy dish.name) }
+// A special isn't remembered, since it may be off the menu by the next visit.
+pub fn remember(dish: Dish) {
+  if dishes.has(dish) { @saved.change(it => it.last_dish = copy dish.name) }
+}

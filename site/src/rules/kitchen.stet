@@ -2,7 +2,10 @@
 import random { Rng }
 import ./notation { read_tile }
 import ./plate { Plate, slice_count }
+import ./puzzle { Puzzle }
+import ./search { Search }
 import ./tile { Diner, Side, Tile }
+import ./turn { is_at_rest }
 
 pub data Order { ring_count: Int, diner_count: Int }
 
@@ -30,4 +33,27 @@ pub fn toss(edit rng: Rng, order: Order) -> Plate {
   }
 
   Plate { slices, seats }
+}
+
+const special = Order { ring_count: 3, diner_count: 3 }
+const least_par = 4
+
+// A plate that takes longer than this to solve is thrown out, so that nobody waits long.
+const patience = 10_000
+
+// Tosses plates until one is worth serving. A seed always leads to the same one.
+pub type Cook { rng: Rng, trial: (Plate, Search)? }
+
+pub fn Cook.new(seed: Int) -> Cook { Cook { rng: random.new(seed), trial: none } }
+
+// Does a little more work, and returns none if there's more to do.
+pub fn Cook.advance(edit self, effort: Int) -> Puzzle? {
+  if edit @trial is some((plate, search)) {
+    verdict = try search.advance(effort)
+    if verdict is :found(way) and way.size >= least_par { return Puzzle.checked(plate, way) }
+  }
+
+  plate = toss(edit @rng, special)
+  @trial = if is_at_rest(plate) { (plate, Search(plate, patience)) } else { none }
+  none
 }

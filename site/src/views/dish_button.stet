@@ -1,0 +1,33 @@
+// A dish on the menu, with a small picture of its plate and the stars that it has earned.
+import browser
+import ../picture/painter { paint }
+import ../picture/scene { Scene }
+import ../play/scores
+import ../play/session
+import ../rules/menu { Dish }
+import ./stars { Stars }
+
+fn paint_thumbnail(canvas: HTMLCanvasElement, dish: Dish) {
+  pen = canvas.get_context("2d") else return
+  paint(pen, Scene { plate: dish.puzzle.plate, party: dish.puzzle.plate.seats })
+}
+
+pub view DishButton(dish: Dish, on.choose) {
+  is_current = dish.name == session.dish.name
+
+  <button
+    class="plain dish"
+    aria-current={is_current}
+    autofocus={is_current}
+    on.click={on.choose()}
+  >
+    <canvas
+      width="240"
+      height="240"
+      aria-hidden="true"
+      on.mount={paint_thumbnail(element, dish)}
+    ></canvas>
+    <span class="name">{dish.name}</span>
+    <Stars count={scores.stars_for(dish)}/>
+  </button>
+}
