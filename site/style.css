@@ -32,9 +32,12 @@ main {
   padding-inline-end: 1.5rem;
 }
 
-main > header { grid-area: header; display: flex; align-items: end; gap: 0.4rem; margin-bottom: 1.25rem }
+main > header { grid-area: header; display: grid; gap: 0.9rem; margin-bottom: 0.9rem }
+main > header nav { display: flex; gap: 0.4rem }
+main > header nav > :first-child { flex: 1 }
 
 main > header button {
+  min-width: 2.5rem;
   min-height: 2.5rem;
   background: rgb(0 0 0 / 0.3);
   color: var(--paper);
@@ -45,7 +48,6 @@ main > header button:hover { background: rgb(0 0 0 / 0.5) }
 dialog { background: var(--paper); color: var(--ink) }
 
 h1 {
-  flex: 1;
   margin: 0;
   color: var(--pasta);
   font-size: 4rem;
@@ -71,6 +73,6 @@ h1 small { display: block; color: var(--paper); font-size: 0.42em; font-weight: 
     padding: 0.75rem 0;
   }
 
-  main > header { margin: 0 1rem }
+  main > header { grid-template-columns: 1fr auto; align-items: center; margin: 0 0.75rem }
   h1 { font-size: 2.2rem }
 }

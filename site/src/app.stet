@@ -4,6 +4,7 @@ import ./play/commands
 import ./play/hands
 import ./play/session
 import ./play/show
+import ./play/sounds
 import ./views/bill { Bill }
 import ./views/help_dialog { HelpDialog }
 import ./views/menu_dialog { MenuDialog }
@@ -25,13 +26,7 @@ view Page() {
     class="light"
     on.keydown={if @keys.press(event, commands.available) is some(move) { commands.run(move) }}
   >
-    <header>
-      <h1><small>"One Plate of "</small>"Noodles"</h1>
-      <button on.click={open(:menu)}><Icon name={icons.book_open}/>"Menu"</button>
-      <button class="icon" aria-label="How to play" on.click={open(:help)}>
-        <Icon name={icons.circle_question_mark}/>
-      </button>
-    </header>
+    <Header/>
     <div class="setting">
       <PlateCanvas/>
       if session.is_won and not show.is_playing { <Bill on.menu={open(:menu)}/> }
@@ -48,4 +43,23 @@ view Page() {
     }
     if @popup == Popup.help { <HelpDialog on.close={@popup = none}/> }
   </main>
+}
+
+view Header() {
+  <header>
+    <h1><small>"One Plate of "</small>"Noodles"</h1>
+    <nav>
+      <button on.click={open(:menu)}><Icon name={icons.book_open}/>"Menu"</button>
+      <button class="icon" aria-label="How to play" on.click={open(:help)}>
+        <Icon name={icons.circle_question_mark}/>
+      </button>
+      <button
+        class="icon"
+        aria-label={if sounds.is_muted { "Unmute" } else { "Mute" }}
+        on.click={sounds.toggle()}
+      >
+        <Icon name={if sounds.is_muted { icons.volume_x } else { icons.volume_2 }}/>
+      </button>
+    </nav>
+  </header>
 }

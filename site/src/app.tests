@@ -228,3 +228,11 @@ test "the special follows the player's own date, and the hints finish it in par"
   tab.click("See the menu")
   expect tab.count(css(".special .earned")) == 3 and tab.is_visible("0 of 60 stars")
 }
+
+test "the sound stays off after a reload" {
+  tab = sit_down()
+  tab.click("Mute")
+  tab.reload()
+  tab.click("Unmute")
+  expect tab.is_visible("Mute")
+}

@@ -5,6 +5,7 @@ import ./beats { spin }
 import ./grip { Drag, Grip }
 import ./session
 import ./show
+import ./sounds
 
 pub var grip: Grip? = none
 var drag: Drag? = none
@@ -50,9 +51,12 @@ pub fn press(event: PointerEvent) {
 pub fn move(event: PointerEvent) {
   if @grip is none { @chosen_depth = none }
   @hovered = if event.touch { none } else { point_of(event) }
+  notch = @grip?.nearest_notch()
   if edit @drag is some(drag) and drag.pointer == event.id and edit @grip is some(grip) {
     grip.turned += drag.move_to(point_of(event))
   }
+
+  if @grip?.nearest_notch() != notch { sounds.tick() }
 }
 
 pub fn leave() { @hovered = none }
@@ -78,6 +82,7 @@ pub fn nudge(notches: F64) {
   if @chosen_depth is none { @chosen_depth = 0 }
   held = @grip else Grip { ring: @chosen_ring else return }
   @grip = Grip { ..held, turned: held.turned + notches }
+  sounds.tick()
   show.start([spin(session.game.plate, held.ring, held.turned, held.turned + notches)])
 }
 

@@ -1,5 +1,6 @@
 // Plays beats. The game never waits for them, so they can be skipped at any moment.
 import ./beats { Beat }
+import ./sounds
 
 var queue: List<Beat> = []
 pub var progress = 0.0
@@ -28,6 +29,7 @@ task advance {
     if @progress >= 1.0 {
       _ = @queue.remove(0)
       @progress = 0.0
+      if @beat is some(next) { sounds.accompany(next) }
     }
   }
 }

@@ -1,5 +1,6 @@
 // The bill, which is laid on the plate once everyone has eaten.
 import ../play/session
+import ../play/sounds
 import ../rules/menu { dish_after }
 import ./stars { Stars }
 
@@ -13,7 +14,7 @@ pub view Bill(on.menu) {
   puzzle = session.dish.puzzle
   stars = puzzle.stars(session.game.turns)
 
-  <section class="bill" aria-label="The bill">
+  <section class="bill" aria-label="The bill" on.mount={sounds.fanfare()}>
     <div class="rating"><Stars count={stars}/></div>
     <h2>{praise(stars)}</h2>
     <p>"You took {session.game.turns.with_noun("turn", "turns")}, and par is {puzzle.par()}."</p>
