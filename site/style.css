@@ -36,16 +36,19 @@ main > header { grid-area: header; display: grid; gap: 0.9rem; margin-bottom: 0.
 main > header nav { display: flex; gap: 0.4rem }
 main > header nav > :first-child { flex: 1 }
 
-main > header button {
+main > header nav button {
   min-width: 2.5rem;
   min-height: 2.5rem;
   background: rgb(0 0 0 / 0.3);
   color: var(--paper);
 }
 
-main > header button:hover { background: rgb(0 0 0 / 0.5) }
+main > header nav button:hover { background: rgb(0 0 0 / 0.5) }
 
-dialog { background: var(--paper); color: var(--ink) }
+button:where(:not(.primary, .ghost, .plain)) { background: #f1e4c3; color: var(--ink) }
+button:where(:not(.primary, .ghost, .plain):enabled):hover { background: #ead6a4 }
+
+dialog { padding-top: 0; scroll-padding-top: 4.5rem; background: var(--paper); color: var(--ink) }
 
 h1 {
   margin: 0;
@@ -68,11 +71,15 @@ h1 small { display: block; color: var(--paper); font-size: 0.42em; font-weight: 
 /* On a tall screen the card goes under the plate. */
 @media (max-aspect-ratio: 1 / 1) {
   main {
-    grid-template: "header" auto "plate" auto "order" auto / min(100vw, max(100dvh - 22rem, 20rem));
+    grid-template: "header" auto "plate" auto "order" auto / min(100vw, max(100dvh - 17rem, 20rem));
     align-content: center;
     padding: 0.75rem 0;
   }
 
-  main > header { grid-template-columns: 1fr auto; align-items: center; margin: 0 0.75rem }
-  h1 { font-size: 2.2rem }
+  main > header { margin: 0 0.75rem }
+}
+
+@media (max-aspect-ratio: 1 / 1), (max-height: 38rem) {
+  main > header { grid-template-columns: 1fr auto; align-items: center; gap: 0.4rem }
+  h1 { font-size: 2.1rem }
 }

@@ -173,7 +173,7 @@ test "hints follow the recipe, and find a new way once the player has left it" {
   tab = sit_down()
   tab.click("Hint")
   expect news(tab) == "Twist the outer ring 3 notches clockwise. You can finish in 2 more turns."
-  expect color(tab, 3.0, outer) == "#ffffff"
+  expect color(tab, 3.0, outer + 46.0) == "#ffffff"
   twist(tab, outer, 3.0)
   expect news(tab) == "Slurp! That fed Basil."
 
@@ -185,7 +185,7 @@ test "hints follow the recipe, and find a new way once the player has left it" {
 
   // A hint isn't given again unless it's asked for.
   tab.click("Restart")
-  expect news(tab).starts_with("Drag a ring") and color(tab, 3.0, outer) == green
+  expect news(tab).starts_with("Drag a ring") and color(tab, 3.0, outer + 46.0) != "#ffffff"
 }
 
 test "the player is told when a slurp has left someone with no way to eat" {
@@ -235,4 +235,16 @@ test "the sound stays off after a reload" {
   tab.reload()
   tab.click("Unmute")
   expect tab.is_visible("Mute")
+}
+
+test "the plate and its buttons fit on a phone, either way up" {
+  tab = sit_down()
+  for (width, height) in [(390, 680), (844, 390)] {
+    tab.resize(width, height)
+    expect not tab.overflows_horizontally(css("html"))
+    for target in [css(canvas), "Hint", "Menu"] {
+      box = tab.bounding_box(target)
+      expect box.y >= 0.0 and box.y + box.height <= F64(height)
+    }
+  }
 }

@@ -9,7 +9,8 @@ import ./scene { Arrow }
 const dot_spacing = 26.0
 
 pub fn draw_arrow(pen: Pen, layout: Layout, arrow: Arrow) {
-  radius = layout.radius(F64(arrow.ring))
+  // It runs outside the ring's middle, so that it doesn't hide a meatball.
+  radius = layout.radius(F64(arrow.ring) + 0.35)
   length = (radians(arrow.to) - radians(arrow.from)).abs() * radius
   dots = (length / dot_spacing).to_int_clamped()
   for i in 0..dots {

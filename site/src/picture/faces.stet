@@ -10,7 +10,7 @@ import ./point { Point }
 pub type Mood = hungry | eager | alarmed | slurping | smitten | content
 
 // The gaze is the way that the eyes are looking, and is at most 1 long.
-pub data Face { diner: Diner, mood: Mood, gaze: Point, is_blinking: Bool = false }
+pub data Face { diner: Diner, mood: Mood, gaze: Point }
 
 // Where a noodle goes in.
 pub const mouth = Point { x: 0.0, y: 23.0 }
@@ -109,7 +109,7 @@ fn draw_muzzle(pen: Pen, diner: Diner) {
 }
 
 fn draw_eye(pen: Pen, face: Face) {
-  if face.mood is :slurping | :content or face.is_blinking {
+  if face.mood is :slurping | :content {
     pen.begin_path()
     pen.arc(0, 4, 9, 1.1 * pi, 1.9 * pi)
     outline(pen, edge, ink)

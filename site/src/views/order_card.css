@@ -45,8 +45,14 @@ h2 { font: 700 1.7rem / 1.1 var(--font-heading) }
 .actions button { flex: 1; min-height: 2.75rem; padding-inline: 0.4rem }
 
 @media (max-aspect-ratio: 1 / 1) {
-  .order { grid-template-columns: 1fr auto; align-items: center; gap: 0.6rem; margin-inline: 0.6rem; padding: 1.1rem }
-  .party, .news, .actions { grid-column: 1 / -1 }
+  .order { margin-inline: 0.6rem }
+}
+
+/* Where room is short, the faces show who's hungry, and the list is left for screen readers. */
+@media (max-aspect-ratio: 1 / 1), (max-height: 38rem) {
+  .order { grid-template-columns: 1fr auto; align-items: center; gap: 0.5rem; padding: 1.1rem }
+  .party { position: absolute; width: 1px; height: 1px; overflow: hidden; clip-path: inset(50%) }
+  .news, .actions { grid-column: 1 / -1 }
   h2 { font-size: 1.3rem }
   .score { border: 0; padding: 0 }
   .score div { padding-inline: 0.55rem }

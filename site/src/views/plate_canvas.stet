@@ -15,7 +15,8 @@ fn current_scene() -> Scene {
   }
 
   arrow = if chef.hint is some(hint) { arrow_for(hint, hands.grip) } else { none }
-  scene = Scene { plate: session.game.plate, party, lit_ring: hands.lit_ring, arrow }
+  lit_ring = if hands.grip is none and arrow is not none { arrow?.ring } else { hands.lit_ring }
+  scene = Scene { plate: session.game.plate, party, lit_ring, arrow }
   if hands.grip is some(grip) { scene.turned(grip.ring, grip.turned) } else { scene }
 }
 
