@@ -248,3 +248,19 @@ test "the plate and its buttons fit on a phone, either way up" {
     }
   }
 }
+
+test "with reduced motion, a turn is over at once" {
+  tab = sit_down()
+  tab.set_reduced_motion(true)
+  twist(tab, outer, 3.0)
+  expect color(tab, 0.0, outer) == bare
+  twist(tab, inner, 4.0)
+  expect tab.is_visible("Perfetto!")
+}
+
+test "pressing things at random breaks nothing" {
+  set_time_limit(180s)
+  tab = sit_down()
+  twist(tab, outer, 3.0)
+  tab.run_random_steps(30)
+}

@@ -1,5 +1,6 @@
 // The bare plate, and the garnish in its middle.
 import browser
+import ../rules/plate { slice_count }
 import ./colors { china }
 import ./layout { Layout, hub_radius, noodles_radius, plate_radius, point_at, radians }
 import ./pen { Pen, fill_circle, outline, stroke_circle, stroke_line }
@@ -23,7 +24,7 @@ pub fn draw_plate(pen: Pen, layout: Layout) {
     stroke_circle(pen, layout.radius(F64(ring) + 0.5), 2.0, "#dccca9")
   }
 
-  for slice in 0..8 {
+  for slice in 0..slice_count {
     edge = F64(slice) + 0.5
     stroke_line(pen, [center, point_at(edge, noodles_radius)], 2.0, "#e5d8ba")
   }

@@ -1,4 +1,8 @@
+import random
 import ./helpers { plate_of }
+import ./kitchen { Order, toss }
+import ./plate { Notches }
+import ./tile { Diner, Piece }
 
 const sample = """
   A  B  .  .  .  .  .  .
@@ -24,4 +28,27 @@ test "a twist of any length is one turn, and a refused one is free" {
   expect game == Game(puzzle)
   expect game.play(inner(3)) and game.turns == 1 and game.plate.hungry_count() == 1
   expect [1, 2, 3, 4, 5].map(turns => puzzle.stars(turns)) == [3, 3, 2, 2, 1]
+}
+
+fn pieces_on(plate: Plate) -> List<Piece> {
+  plate.slices.flat_map(tiles => tiles.flat_map(tile => tile.pieces()))
+}
+
+test "whatever is played, each hungry diner keeps a meatball" (
+  seed: u16,
+  twists: List<(u8, Notches)>,
+) {
+  var rng = random.new(seed)
+  var plate = toss(edit rng, Order { ring_count: 2 + Int(seed) % 3, diner_count: 4 })
+  for (ring, notches) in twists {
+    after = after_turn(plate, Twist { ring: Int(ring) % plate.ring_count(), notches }) else continue
+    pieces = pieces_on(after)
+    for diner in Diner.all {
+      expect after.seats.has(diner)
+        == pieces.any(piece => piece is :meatball(_, owner) and owner == diner)
+    }
+
+    expect (pieces.size == pieces_on(plate).size) == (after.seats == plate.seats)
+    plate = after
+  }
 }

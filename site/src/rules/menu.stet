@@ -220,7 +220,7 @@ const piatti_grandi: List<Dish> = [
   ),
   dish(
     "Nonna's Secret",
-    "Every ring has to move.",
+    "Her recipe moves every ring.",
     "3-2 2+2 1-2 4-2 4-2",
     """
       .  .  .  .  A  .  B  C

@@ -72,12 +72,12 @@ pub fn slurped(plate: Plate) -> Plate {
   rest
 }
 
-pub fn is_emptied(before: Tile, after: Tile) -> Bool { after.is_gap() and not before.is_gap() }
+fn is_emptied(before: Tile, after: Tile) -> Bool { after.is_gap() and not before.is_gap() }
 
 // How many rings the tile in `ring` slides inward: one for each tile that was emptied inside it.
 pub fn slide_distance(before: [Tile], after: [Tile], ring: Size) -> Int {
   require ring <= before.size == after.size
-  claim result == range_list(0, ring).count(inner => is_emptied(before[inner], after[inner]))
+  claim result == range_list(0, ring).count(i => after[i].is_gap() and not before[i].is_gap())
 
   var distance = 0
   for inner in 0..ring {

@@ -30,7 +30,11 @@ fn are_apart(under: Piece?, over: Piece?) -> Bool {
 // This stands for a place on the plate that has no tile.
 pub const gap = Tile {}
 
-pub fn Tile.is_gap(self) -> Bool { @under is none and @over is none }
+pub fn Tile.is_gap(self) -> Bool {
+  claim result == every piece: Piece { not @has(piece) }
+
+  @under is none and @over is none
+}
 
 pub fn Tile.has(self, piece: Piece) -> Bool { @under == piece or @over == piece }
 
