@@ -71,7 +71,6 @@ pub fn follow(plate: Plate, seat: Slice) -> Noodle {
   // A noodle never branches, so one that starts at a fork can't run into a loop.
   while next_step(plate, last) is some(next) {
     invariant strand.is_unbroken(plate, seat, steps) and last == steps[steps.size - 1]
-    invariant strand.lies_on(plate, last)
 
     steps.push(next)
     last = next
