@@ -1,7 +1,7 @@
 import test_tabs { BrowserTab, becomes_true, css, open_blank_tab, wait }
 import ./player {
-  best, canvas, color, follow_hint, hold, inner, news, order, outer, party, press_all, sit_down,
-  spot, turns, twist,
+  best, canvas, color, follow_hint, hold, inner, news, order, outer, party, point_at, press_all,
+  sit_down, spot, turns, twist,
 }
 
 with test_tabs
@@ -80,6 +80,22 @@ test "emptied tiles vanish, the tile outside slides in, and a strand that shared
   expect color(tab, 1.0, outer) == bare and color(tab, 1.0, inner) == "#b5321c"
 }
 
+test "flags have their diners' colors, gaps turn with their ring, and a fork reaches over one" {
+  tab = sit_down()
+  tab.set_reduced_motion(true)
+  expect color(tab, 0.138, 172.7) == green and color(tab, 6.187, 134.7) == "#ffa3d1"
+
+  // This leaves gaps in slices 0 and 1 of the outer ring.
+  twist(tab, outer, 3.0)
+  hold(tab, outer, 0.4)
+  expect color(tab, -0.3, 335.0) == "#e8642c" and color(tab, 1.7, 335.0) == bare
+
+  // Five notches on, one of them is in front of Alba.
+  point_at(tab, 3.0, outer)
+  point_at(tab, 5.0, outer)
+  expect color(tab, 5.0, 300.0) == "#d9e0e6"
+}
+
 test "a ring can be taken hold of in the middle of a slurp" {
   tab = sit_down()
   twist(tab, outer, 3.0)
@@ -123,6 +139,7 @@ test "the bill shows the stars, and only the best score is kept" {
   expect turns(tab) == "3" and best(tab) == "2"
 
   tab.click("Next plate")
+  expect tab.is_disabled("Undo")
   tab.reload()
   expect tab.texts(css(".order h2")) == ["Meet Me Halfway"] and tab.texts(css("#par")) == ["3"]
   expect best(tab) == "–" and tab.is_disabled("Undo")
@@ -198,7 +215,9 @@ test "the player is told when a slurp has left someone with no way to eat" {
   tab.click("Hint")
   expect news(tab) == dead_end
   tab.click("Undo")
-  twist(tab, outer, -2.0)
+  twist(tab, outer, 1.0)
+  expect news(tab).starts_with("A slide can finish")
+  twist(tab, outer, -3.0)
   expect party(tab) == ["Alba is fed", "Basil is fed"] and news(tab).contains("and the slide fed")
 }
 
