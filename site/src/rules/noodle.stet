@@ -55,6 +55,8 @@ fn ending_after(plate: Plate, last: Step) -> Ending {
 }
 
 pub fn follow(plate: Plate, seat: Slice) -> Noodle {
+  claim terminates
+  claim never panics
   claim result.seat == seat
   claim strand.is_whole(plate, seat, result.steps)
   claim every diner: Diner {
@@ -71,7 +73,9 @@ pub fn follow(plate: Plate, seat: Slice) -> Noodle {
   // A noodle never branches, so one that starts at a fork can't run into a loop.
   while next_step(plate, last) is some(next) {
     invariant strand.is_unbroken(plate, seat, steps) and last == steps[steps.size - 1]
+    decreases strand.side_count(plate) - steps.size
 
+    proof strand.is_short(plate, seat, steps)
     steps.push(next)
     last = next
   }

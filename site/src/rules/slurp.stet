@@ -4,6 +4,8 @@ import ./plate { Plate, Slice, slice_count }
 import ./tile { Piece, Tile, gap }
 
 pub fn has_meal(plate: Plate) -> Bool {
+  claim terminates
+  claim never panics
   claim result == any seat: Slice { is_served(plate, seat) }
 
   for seat in 0..slice_count {
@@ -48,6 +50,8 @@ fn without(plate: Plate, noodle: Noodle) -> Plate {
 
 // The plate once every finished noodle has been eaten, and before anything slides.
 pub fn slurped(plate: Plate) -> Plate {
+  claim terminates
+  claim never panics
   claim result.ring_count() == plate.ring_count()
 
   // Just the diners whose forks reach their own meatballs are fed.
@@ -114,8 +118,11 @@ fn closed_up(before: [Tile], after: [Tile]) -> List<Tile> {
 
 // The plate after a slurp, and after the slide that follows it.
 pub fn cleared(plate: Plate) -> Plate {
+  claim terminates
+  claim never panics
   spec left = slurped(plate)
   claim result.seats == left.seats and result.ring_count() == plate.ring_count()
+  claim if has_meal(plate) { result.hungry_count() < plate.hungry_count() }
 
   // Each slice has just the tiles that are left in it, in the same order.
   claim every slice: Slice {

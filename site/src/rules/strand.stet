@@ -86,6 +86,49 @@ proof fn never_branches(plate: Plate, seat: Slice, one: [Step], other: [Step], a
   if at > 0 { never_branches(plate, seat, one, other, at - 1) }
 }
 
+proof fn never_merges(plate: Plate, one: Step, other: Step, next: Step) {
+  require lies_on(plate, one) and lies_on(plate, other)
+  claim if continues(plate, one, next) and continues(plate, other, next) { one == other }
+}
+
+// A strand never comes into a tile by the same side twice. If it did, it would have done so one
+// step earlier too, and so on back to the fork, where nothing leads in.
+proof fn never_loops(plate: Plate, seat: Slice, steps: [Step], earlier: Int, later: Int) {
+  require is_unbroken(plate, seat, steps) and 0 <= earlier < later < steps.size
+  claim steps[earlier] != steps[later]
+
+  if earlier > 0 {
+    never_loops(plate, seat, steps, earlier - 1, later - 1)
+    never_merges(plate, steps[earlier - 1], steps[later - 1], steps[later])
+  }
+}
+
+// How many sides the plate's tiles have between them.
+pub spec fn side_count(plate: Plate) -> Int { 4 * slice_count * plate.ring_count() }
+
+spec fn entry_number(step: Step) -> Int {
+  4 * (slice_count * step.ring + step.slice) + Int(step.entry)
+}
+
+proof fn has_own_number(plate: Plate, one: Step, other: Step) {
+  require lies_on(plate, one) and lies_on(plate, other) and one != other
+  claim entry_number(one) != entry_number(other)
+}
+
+pub proof fn is_short(plate: Plate, seat: Slice, steps: [Step]) {
+  require is_unbroken(plate, seat, steps)
+  claim steps.size <= side_count(plate)
+
+  prove every later in 0..steps.size {
+    every earlier in 0..later { entry_number(steps[earlier]) != entry_number(steps[later]) }
+  } by {
+    never_loops(plate, seat, steps, earlier, later)
+    has_own_number(plate, steps[earlier], steps[later])
+  }
+
+  pigeonhole_in_range(steps, entry_number, 0, side_count(plate))
+}
+
 // The code finds every strand that feeds a diner or joins two, however it winds.
 pub proof fn none_is_missed(plate: Plate, seat: Slice, other: Slice, steps: [Step]) {
   claim if follow(plate, seat) returns _ and feeds(plate, seat, steps) { is_served(plate, seat) }

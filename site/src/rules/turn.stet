@@ -5,6 +5,8 @@ import ./slurp { cleared, has_meal }
 
 // Whether two diners have hold of the same noodle.
 pub fn is_tangled(plate: Plate) -> Bool {
+  claim terminates
+  claim never panics
   claim result == any seat: Slice { is_sharing(plate, seat) }
 
   for seat in 0..slice_count {
@@ -20,6 +22,8 @@ pub fn is_at_rest(plate: Plate) -> Bool { not is_tangled(plate) and not has_meal
 // It stops as soon as two diners are joined.
 pub fn stages(plate: Plate, twist: Twist) -> List<Plate> {
   require twist.ring < plate.ring_count()
+  claim terminates
+  claim never panics
   claim result.size > 0 and result[0] == plate.twisted(twist)
   claim every i in 1..result.size {
     has_meal(result[i - 1])
@@ -31,6 +35,9 @@ pub fn stages(plate: Plate, twist: Twist) -> List<Plate> {
 
   var plates: List<Plate> = [plate.twisted(twist)]
   while has_meal(plates[plates.size - 1]) and not is_tangled(plates[plates.size - 1]) {
+    // Each slurp feeds someone, so the chain can't go on forever.
+    decreases plates[plates.size - 1].hungry_count()
+
     plates.push(cleared(plates[plates.size - 1]))
   }
 
@@ -40,6 +47,8 @@ pub fn stages(plate: Plate, twist: Twist) -> List<Plate> {
 // The plate when the turn is over, or none if it would join two diners at any stage.
 pub fn after_turn(plate: Plate, twist: Twist) -> Plate? {
   require twist.ring < plate.ring_count()
+  claim terminates
+  claim never panics
   spec plates = stages(plate, twist)
   claim (result is none) == plates.any(stage => is_tangled(stage))
   claim if result is some(last) { last == plates[plates.size - 1] and is_at_rest(last) }
