@@ -233,10 +233,14 @@ test "the special follows the player's own date, and the hints finish it in par"
 
   // These two zones are 25 hours apart, so they never have the same date.
   east = sit_down(zone: "Pacific/Kiritimati")
-  ahead = order_special(east)
+  expect order_special(east) == "1 Mar 2027 Special"
+
+  // The page cooks the plate that special.tests has for that date.
+  east.click("Hint")
+  expect news(east) == "Twist the inner ring 1 notch clockwise. You can finish in 5 more turns."
   east.close()
   tab = sit_down(zone: "Pacific/Pago_Pago")
-  expect order_special(tab) != ahead
+  expect order_special(tab) == "28 Feb 2027 Special"
 
   for _ in 0..6 {
     if tab.is_enabled("Hint") { follow_hint(tab) }

@@ -1,6 +1,11 @@
+import codec
+import sha256
 import ./notation { read_plate }
 import ./plate { Plate }
 
 pub fn plate_of(text: Str) -> Plate {
   read_plate(text) else panic("the test's plate is misspelled")
 }
+
+// Stands for texts that are too long to write out in a test.
+pub fn fingerprint(texts: [Text]) -> Text { codec.hex(sha256.sha256(texts.join("\n"))[..8]) }

@@ -1,4 +1,6 @@
 import ./game { Game }
+import ./helpers { fingerprint }
+import ./notation { write_plate }
 import ./search { solve }
 import ./tile { Diner }
 
@@ -26,4 +28,10 @@ test "each diner at a plate has one seat and one meatball" {
       expect seats <= 1 and meatballs == seats
     }
   }
+}
+
+// A best score is saved under the dish's name, so a dish whose plate changes needs a new name.
+test "each name on the menu keeps its plate" {
+  written = dishes.map(dish => "{dish.name}\n{write_plate(dish.puzzle.plate)}")
+  expect fingerprint(written.sorted()) == "9dd672235cb2e496"
 }

@@ -1,11 +1,10 @@
-// Today's special, which is cooked from the date, so everyone gets the same one.
+// Today's special, which is cooked a little at a time while the menu is open.
 import time
 import ../play/chef { positions_per_frame }
-import ../rules/kitchen { Cook }
 import ../rules/menu { Dish }
+import ../rules/special { cook_for, special_name }
 import ./dish_button { DishButton }
 
-const months = "Jan Feb Mar Apr May Jun Jul Aug Sep Oct Nov Dec"
 const note = "Fresh from the kitchen. Everyone gets this plate today, and a new one tomorrow."
 
 var special: Dish? = none
@@ -15,11 +14,11 @@ fn today() -> time.Date { time.date(Clock.now() + 1m * Window.utc_offset_minutes
 pub view Special(on.choose: Dish) {
   task cook_if_stale {
     date = today()
-    name = "{date.day} {months.words().list()[date.month - 1]} {date.year} Special"
+    name = special_name(date)
     if @special?.name == name { return }
     @special = none
 
-    var cook = Cook(date.year * 10_000 + date.month * 100 + date.day)
+    var cook = cook_for(date)
     loop {
       _ = await Window.next_frame()
       if cook.advance(positions_per_frame) is some(puzzle) {
