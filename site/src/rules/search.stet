@@ -64,10 +64,12 @@ fn Search.explore(edit self, index: Int) -> Twist? {
       twist = Twist { ring, notches }
       var position = from.after(twist)
       if @seen.has(position) { continue }
-      @seen.add(position)
 
-      after = after_turn(plate, twist) else continue
-      if after.is_everyone_fed() { return twist }
+      // A winning position is left unseen, so that a search that's asked again finds it again.
+      outcome = after_turn(plate, twist)
+      if outcome?.is_everyone_fed() == true { return twist }
+      @seen.add(position)
+      after = outcome else continue
       if after.seats != plate.seats {
         if @known_bases.has(after) { continue }
         position = @add_base(after)
