@@ -10,7 +10,11 @@ test "every recipe wins its game, and no shorter way exists" {
   set_time_limit(120s)
   for dish in dishes {
     var game = Game(dish.puzzle)
-    for twist in dish.puzzle.recipe { expect game.play(twist) }
+    for done, twist in dish.puzzle.recipe {
+      expect dish.puzzle.recipe_from(game.plate) == dish.puzzle.recipe[done..]
+      expect game.play(twist)
+    }
+
     expect game.plate.is_everyone_fed()
 
     :found(way) = solve(dish.puzzle.plate, 1_000_000) else panic("{dish.name} wasn't solved")
