@@ -1,12 +1,13 @@
 // Looks for the shortest way to feed everyone, a little at a time, so that a page can keep drawing.
 import ./plate { Plate, Twist, slice_count }
+import ./spin { Spin, spin_after, spun }
 import ./turn { after_turn }
 
 pub type Verdict = found(List<Twist>) | impossible | gave_up
 
 // Between one slurp and the next, tiles only go round. So a position is kept as the plate that the
-// last slurp left, and how far each ring has turned since, with an octal digit for each ring.
-type Position { base: Int, turned: Int }
+// last slurp left, and how far each ring has turned since.
+type Position { base: Int, spin: Spin }
 
 type Visit { position: Position, came_from: (Int, Twist)? }
 
@@ -21,7 +22,7 @@ pub type Search {
 }
 
 pub fn Search.new(plate: Plate, max_positions: Int) -> Search {
-  position = Position { base: 0, turned: 0 }
+  position = Position { base: 0, spin: 0 }
   Search {
     bases: [plate],
     known_bases: Set(),
@@ -32,24 +33,6 @@ pub fn Search.new(plate: Plate, max_positions: Int) -> Search {
   }
 }
 
-fn Position.notches(self, ring: Int) -> Int { @turned / slice_count.pow(ring) % slice_count }
-
-fn Position.after(self, twist: Twist) -> Position {
-  before = @notches(twist.ring)
-  change = (before + twist.notches) % slice_count - before
-  Position { base: @base, turned: @turned + change * slice_count.pow(twist.ring) }
-}
-
-fn Search.plate_at(self, position: Position) -> Plate {
-  var plate = copy @bases[position.base]
-  for ring in 0..plate.ring_count() {
-    notches = position.notches(ring)
-    if notches > 0 { plate = plate.twisted(Twist { ring, notches }) }
-  }
-
-  plate
-}
-
 fn Search.way_to(self, index: Int) -> List<Twist> {
   (parent, twist) = @visits[index].came_from else return []
   @way_to(parent) + [twist]
@@ -58,11 +41,11 @@ fn Search.way_to(self, index: Int) -> List<Twist> {
 // Returns the twist from this visit that feeds the last diner, if there is one.
 fn Search.explore(edit self, index: Int) -> Twist? {
   from = @visits[index].position
-  plate = @plate_at(from)
+  plate = spun(@bases[from.base], from.spin)
   for ring in 0..plate.ring_count() {
     for notches in 1..slice_count {
       twist = Twist { ring, notches }
-      var position = from.after(twist)
+      var position = Position { base: from.base, spin: spin_after(from.spin, twist) }
       if @seen.has(position) { continue }
 
       // A winning position is left unseen, so that a search that's asked again finds it again.
@@ -83,7 +66,7 @@ fn Search.explore(edit self, index: Int) -> Twist? {
 }
 
 fn Search.add_base(edit self, plate: Plate) -> Position {
-  position = Position { base: @bases.size, turned: 0 }
+  position = Position { base: @bases.size, spin: 0 }
   @bases.push(plate)
   @known_bases.add(plate)
   @seen.add(position)
