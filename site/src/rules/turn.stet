@@ -33,8 +33,14 @@ pub fn stages(plate: Plate, twist: Twist) -> List<Plate> {
 
   claim is_tangled(result[result.size - 1]) or not has_meal(result[result.size - 1])
 
-  var plates: List<Plate> = [plate.twisted(twist)]
+  stages_from(plate.twisted(twist))
+}
+
+fn stages_from(take twisted: Plate) -> List<Plate> {
+  var plates: List<Plate> = [twisted]
   while has_meal(plates[plates.size - 1]) and not is_tangled(plates[plates.size - 1]) {
+    invariant plates.size == 1 or plates[plates.size - 1].hungry_count() < plates[0].hungry_count()
+
     // Each slurp feeds someone, so the chain can't go on forever.
     decreases plates[plates.size - 1].hungry_count()
 
@@ -53,6 +59,18 @@ pub fn after_turn(plate: Plate, twist: Twist) -> Plate? {
   claim (result is none) == plates.any(stage => is_tangled(stage))
   claim if result is some(last) { last == plates[plates.size - 1] and is_at_rest(last) }
 
-  last = stages(plate, twist).pop() else panic("a turn has at least one stage")
+  settled(plate.twisted(twist))
+}
+
+// How a turn ends depends only on where the rings were let go, which the search relies on.
+pub fn settled(take twisted: Plate) -> Plate? {
+  claim terminates
+  claim never panics
+  claim if result is some(last) { is_at_rest(last) }
+  claim if result is some(last) and (last.seats == twisted.seats or not has_meal(twisted)) {
+    last == twisted
+  }
+
+  last = stages_from(twisted).pop() else panic("a turn has at least one stage")
   if is_tangled(last) { none } else { last }
 }
