@@ -115,6 +115,17 @@ test "a twist that joins two diners springs back, and costs nothing" {
   expect turns(tab) == "0" and tab.is_disabled("Undo")
 }
 
+test "a held ring warns of a join that would only come after the slide" {
+  tab = sit_down()
+  order(tab, "The Last Noodle")
+  press_all(tab, "down down down down left left enter up up left enter up right right right right")
+  expect news(tab)
+    == "Enter twists the outer ring 4 notches clockwise. "
+      + "Careful! After the slide, Basil and Cleo would share a noodle."
+  tab.press("enter")
+  expect turns(tab) == "2" and news(tab).ends_with("That twist doesn't count.")
+}
+
 test "the bill shows the stars, and only the best score is kept" {
   set_time_limit(120s)
   tab = sit_down()

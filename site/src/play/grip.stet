@@ -1,7 +1,7 @@
 // A ring that the player has hold of. Nothing counts until it's let go.
 import ../picture/layout { angle_of }
 import ../picture/point { Point, center }
-import ../picture/scene { Arrow }
+import ../picture/scene { Arrow, Scene }
 import ../rules/plate { Notches, Twist, slice_count }
 
 // `turned` is in notches clockwise, and keeps counting past a full circle.
@@ -12,6 +12,14 @@ pub fn Grip.nearest_notch(self) -> Int { @turned.round().to_int_clamped() }
 // This is none if the ring is back where it began.
 pub fn Grip.twist(self) -> Twist? {
   Twist { ring: @ring, notches: try Notches.of(@nearest_notch().floor_mod(slice_count)) }
+}
+
+// The plate that's drawn while a ring is held is the one that its turn would start from.
+pub proof fn shows_the_twist(scene: Scene, grip: Grip) {
+  require grip.ring < scene.plate.ring_count()
+
+  spec shown = scene.turned(grip.ring, grip.turned).plate
+  claim shown == if grip.twist() is some(twist) { scene.plate.twisted(twist) } else { scene.plate }
 }
 
 // The arrow for a hint. Its tail is carried along with the ring, and it goes once that's in place.

@@ -19,7 +19,7 @@ fn most_pressing() -> Text {
 fn about_the_grip() -> Text? {
   twist = try hands.grip?.twist()
   plate = session.game.plate
-  prospect = prospect_of(plate.twisted(twist))
+  prospect = prospect_of(plate, twist)
   if hands.is_using_keys {
     return "Enter twists {twist_in_words(twist, plate.ring_count())}. {prospect}".trim()
   }
