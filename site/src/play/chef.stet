@@ -1,4 +1,5 @@
 // The chef gives hints, and notices when a plate can no longer be finished.
+import ../rules/advice { Opinion, advice_for, ponder }
 import ../rules/plate { Plate, Twist }
 import ../rules/search { Search, Verdict }
 import ./hands
@@ -11,10 +12,10 @@ const max_positions = 400_000
 
 // Both of these name the plate that they're about, so that neither can outlive it.
 var asked_about: Plate? = none
-var opinion: (Plate, Verdict)? = none
+var opinion: Opinion? = none
 
 pub live is_asked = @asked_about == session.game.plate
-pub live verdict: Verdict? = current_verdict()
+pub live verdict: Verdict? = advice_for(session.dish.puzzle, session.game.plate, @opinion)
 pub live is_dead_end = @verdict == Verdict.impossible
 pub live hint: Twist? = if @is_asked and @verdict is some(:found(way)) { way.first() } else { none }
 
@@ -23,13 +24,6 @@ live has_anyone_eaten = session.game.plate.seats != session.dish.puzzle.plate.se
 
 pub fn ask() {
   if not session.is_won { @asked_about = session.game.plate }
-}
-
-fn current_verdict() -> Verdict? {
-  plate = session.game.plate
-  if session.dish.puzzle.recipe_from(plate) is some(rest) { return :found(rest) }
-  (subject, found) = try @opinion
-  if subject == plate { found } else { none }
 }
 
 task forget_the_question {
@@ -42,15 +36,14 @@ task think {
   run while @verdict is none and (@is_asked or @has_anyone_eaten) and not show.is_playing
   restart on session.game
 
-  plate = copy session.game.plate
-  var search = Search(plate, max_positions)
+  var search = Search(session.game.plate, max_positions)
   loop {
     _ = await Window.next_frame()
 
     // The search waits while a ring is held, so that it never makes a drag stutter.
     if hands.grip is not none { continue }
-    if search.advance(positions_per_frame) is some(found) {
-      @opinion = (plate, found)
+    if ponder(edit search, positions_per_frame) is some(found) {
+      @opinion = found
       return
     }
   }

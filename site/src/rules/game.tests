@@ -1,7 +1,7 @@
 import random
 import ./helpers { plate_of }
 import ./kitchen { Order, toss }
-import ./plate { Notches }
+import ./plate { Notches, slice_count }
 import ./tile { Diner, Piece }
 
 const sample = """
@@ -49,6 +49,21 @@ test "whatever is played, each hungry diner keeps a meatball" (
     }
 
     expect (pieces.size == pieces_on(plate).size) == (after.seats == plate.seats)
+    plate = after
+  }
+}
+
+// The chef relies on this, and doesn't look for a dead end until someone has eaten.
+test "a twist that feeds nobody can be twisted back" (seed: u16, twists: List<(u8, Notches)>) {
+  var rng = random.new(seed)
+  var plate = toss(edit rng, Order { ring_count: 2 + Int(seed) % 3, diner_count: 4 })
+  for (index, notches) in twists {
+    ring = Int(index) % plate.ring_count()
+    after = after_turn(plate, Twist { ring, notches }) else continue
+    if is_at_rest(plate) and after.seats == plate.seats {
+      expect after_turn(after, Twist { ring, notches: slice_count - notches }) == plate
+    }
+
     plate = after
   }
 }

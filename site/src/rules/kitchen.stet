@@ -3,7 +3,7 @@ import random { Rng }
 import ./notation { read_tile }
 import ./plate { Plate, slice_count }
 import ./puzzle { Puzzle }
-import ./search { Search }
+import ./search { Search, is_right }
 import ./tile { Diner, Side, Tile }
 import ./turn { is_at_rest }
 
@@ -42,18 +42,23 @@ const least_par = 4
 const patience = 10_000
 
 // Tosses plates until one is worth serving. A seed always leads to the same one.
-pub type Cook { rng: Rng, trial: (Plate, Search)? }
+pub type Cook { rng: Rng, trial: Search? }
 
 pub fn Cook.new(seed: Int) -> Cook { Cook { rng: random.new(seed), trial: none } }
 
 // Does a little more work, and returns none if there's more to do.
 pub fn Cook.advance(edit self, effort: Int) -> Puzzle? {
-  if edit @trial is some((plate, search)) {
+  // A special's par can't be beaten, and is never less than four.
+  claim if result is some(puzzle) {
+    is_right(:found(puzzle.recipe), puzzle.plate) and puzzle.par() >= 4
+  }
+
+  if edit @trial is some(search) {
     verdict = try search.advance(effort)
-    if verdict is :found(way) and way.size >= least_par { return Puzzle.checked(plate, way) }
+    if verdict is :found(way) and way.size >= least_par { return Puzzle.checked(search.start, way) }
   }
 
   plate = toss(edit @rng, special)
-  @trial = if is_at_rest(plate) { (plate, Search(plate, patience)) } else { none }
+  @trial = if is_at_rest(plate) { Search(plate, patience) } else { none }
   none
 }
