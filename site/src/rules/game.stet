@@ -1,15 +1,28 @@
-// A puzzle that's being played. Other files can change it only by taking a turn.
+// A dish that's being played. Other files can change it only by taking a turn.
+import ./menu { Dish }
 import ./noodle { Step, follow }
 import ./plate { Plate, Slice, Twist }
-import ./puzzle { Puzzle }
 import ./strand
 import ./turn { after_turn, is_at_rest }
+import ./ways { played }
 
-pub type Game { pub readonly plate: Plate, pub readonly turns: Int }
+pub type Game {
+  pub readonly dish: Dish,
+  pub readonly plate: Plate,
+  pub readonly twists: List<Twist>,
+}
   // No two diners are ever joined, and no finished noodle is left lying on the plate.
   claim is_at_rest(@plate)
+  // The plate is the dish's own, after just the turns that have been counted.
+  claim played(@dish.puzzle.plate, @twists) == @plate
 
-pub fn Game.new(puzzle: Puzzle) -> Game { Game { plate: puzzle.plate, turns: 0 } }
+pub fn Game.new(dish: Dish) -> Game {
+  claim result.dish == dish and result.turns() == 0
+
+  Game { dish: copy dish, plate: copy dish.puzzle.plate, twists: [] }
+}
+
+pub fn Game.turns(self) -> Int { @twists.size }
 
 // Returns false if the twist is refused, which costs nothing.
 pub fn Game.play(edit self, twist: Twist) -> Bool {
@@ -17,13 +30,13 @@ pub fn Game.play(edit self, twist: Twist) -> Bool {
   spec outcome = after_turn(old @plate, twist)
   claim result == (outcome is not none)
   claim if result {
-    outcome == @plate and @turns == old @turns + 1
+    outcome == @plate and @twists == old @twists + [twist] and @dish == old @dish
   } else {
     identical(self, old self)
   }
 
   @plate = after_turn(@plate, twist) else return false
-  @turns += 1
+  @twists.push(twist)
   true
 }
 

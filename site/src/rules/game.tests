@@ -2,6 +2,7 @@ import random
 import ./helpers { plate_of }
 import ./kitchen { Order, toss }
 import ./plate { Notches, slice_count }
+import ./puzzle { Puzzle }
 import ./tile { Diner, Piece }
 
 const sample = """
@@ -23,10 +24,11 @@ test "a puzzle's recipe has to feed everyone, by allowed twists, with none to sp
 
 test "a twist of any length is one turn, and a refused one is free" {
   puzzle = Puzzle.checked(plate_of(sample), [inner(3), inner(3)]) else panic("no puzzle")
-  var game = Game(puzzle)
+  dish = Dish { name: "Sample", note: "", puzzle }
+  var game = Game(dish)
   expect not game.play(inner(1))
-  expect game == Game(puzzle)
-  expect game.play(inner(3)) and game.turns == 1 and game.plate.hungry_count() == 1
+  expect game == Game(dish)
+  expect game.play(inner(3)) and game.turns() == 1 and game.plate.hungry_count() == 1
   expect [1, 2, 3, 4, 5].map(turns => puzzle.stars(turns)) == [3, 3, 2, 2, 1]
 }
 

@@ -9,7 +9,7 @@ expect dishes.size == 20 and Set.of(dishes.map(dish => dish.name)).size == 20
 test "every recipe wins its game, and no shorter way exists" {
   set_time_limit(120s)
   for dish in dishes {
-    var game = Game(dish.puzzle)
+    var game = Game(dish)
     for done, twist in dish.puzzle.recipe {
       expect dish.puzzle.recipe_from(game.plate) == dish.puzzle.recipe[done..]
       expect game.play(twist)

@@ -12,12 +12,12 @@ table praise(stars: Int) -> Str {
 
 pub view Bill(on.menu) {
   puzzle = session.dish.puzzle
-  stars = puzzle.stars(session.game.turns)
+  stars = puzzle.stars(session.game.turns())
 
   <section class="bill" aria-label="The bill" on.mount={sounds.fanfare()}>
     <div class="rating"><Stars count={stars}/></div>
     <h2>{praise(stars)}</h2>
-    <p>"You took {session.game.turns.with_noun("turn", "turns")}, and par is {puzzle.par()}."</p>
+    <p>"You took {session.game.turns().with_noun("turn", "turns")}, and par is {puzzle.par()}."</p>
     <div class="row">
       if stars < 3 {
         <button on.click={session.start_over()}>"Try again"</button>

@@ -14,7 +14,7 @@ pub view OrderCard() {
   <section class="order" aria-label="This plate">
     <h2>{session.dish.name}</h2>
     <dl class="score">
-      <div><dt>"Turns"</dt><dd id="turns">{session.game.turns}</dd></div>
+      <div><dt>"Turns"</dt><dd id="turns">{session.game.turns()}</dd></div>
       <div><dt>"Par"</dt><dd id="par">{session.dish.puzzle.par()}</dd></div>
       <div>
         <dt>"Best"</dt>
@@ -31,7 +31,7 @@ pub view OrderCard() {
       >
         <Icon name={icons.undo_2}/>"Undo"
       </button>
-      <button disabled={session.game.turns == 0} on.click={commands.run(:restart)}>
+      <button disabled={session.game.turns() == 0} on.click={commands.run(:restart)}>
         <Icon name={icons.rotate_ccw}/>"Restart"
       </button>
       <button disabled={session.is_won} on.click={commands.run(:hint)}>

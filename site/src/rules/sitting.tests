@@ -1,0 +1,37 @@
+import ./menu { dishes }
+import ./plate { Notches, Plate }
+
+type Action = twist(u8, Notches) | follow_recipe | undo | restart
+
+test "Undo goes back through every earlier plate, each with its count" (
+  choice: u8,
+  actions: List<Action>,
+) {
+  dish = dishes[Int(choice) % dishes.size]
+  var sitting = Sitting(dish)
+  var model: List<(Plate, Int)> = [(dish.puzzle.plate, 0)]
+  for action in actions + List.filled(actions.size, Action.undo) {
+    (plate, turns) = copy model[model.size - 1]
+    var chosen: Twist? = none
+    match action {
+      :twist(ring, notches) => chosen = Twist { ring: Int(ring) % plate.ring_count(), notches }
+      :follow_recipe => chosen = dish.puzzle.recipe_from(plate)?.first()
+      :undo => {
+        sitting.take_back()
+        if model.size > 1 { _ = model.pop() }
+      }
+      :restart => {
+        sitting.start_over()
+        if turns > 0 { model.push((dish.puzzle.plate, 0)) }
+      }
+    }
+
+    if chosen is some(twist) {
+      sitting.play(twist)
+      if after_turn(plate, twist) is some(after) { model.push((after, turns + 1)) }
+    }
+
+    expect (sitting.game.plate, sitting.game.turns()) == model[model.size - 1]
+    expect sitting.game.dish == dish and sitting.can_undo() == (model.size > 1)
+  }
+}
