@@ -2,6 +2,7 @@ import icons { Icon }
 import widgets/shortcuts
 import ./play/commands
 import ./play/hands
+import ./play/scores
 import ./play/session
 import ./play/show
 import ./play/sounds
@@ -10,6 +11,9 @@ import ./views/help_dialog { HelpDialog }
 import ./views/menu_dialog { MenuDialog }
 import ./views/order_card { OrderCard }
 import ./views/plate_canvas { PlateCanvas }
+
+// Nothing else on the page can write over a saved score.
+claim never uses Storage.set except [scores.record, scores.remember, sounds.toggle]
 
 type Popup = menu | help
 

@@ -158,6 +158,23 @@ test "the bill shows the stars, and only the best score is kept" {
   expect tab.is_visible("3 of 60 stars") and tab.count(css(".dish .earned")) == 3
 }
 
+test "scores that another tab has only just saved aren't lost or made worse" {
+  tab = sit_down()
+  for (radius, notches) in [(outer, 3.0), (inner, 1.0)] { twist(tab, radius, notches) }
+  tab.store(
+    :local,
+    "noodles",
+    `{"fewest_turns":{"Table for Two":2,"Bella Notte":7}}`,
+    is_heard: false,
+  )
+  twist(tab, inner, 3.0)
+  expect party(tab) == ["Alba is fed", "Basil is fed"] and turns(tab) == "3"
+  tab.reload()
+  expect best(tab) == "2"
+  order(tab, "Bella Notte")
+  expect best(tab) == "7"
+}
+
 test "saved scores that can't be read are ignored" {
   tab = sit_down()
   tab.store(:local, "noodles", "\{\"last_dish\": 7")

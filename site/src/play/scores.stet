@@ -1,6 +1,8 @@
 // What the browser remembers between visits.
 import json { Json }
 import storage
+import ../rules/best { keep_best }
+import ../rules/game { Game }
 import ../rules/menu { Dish, dishes }
 
 data Saved { fewest_turns: Map<Text, Int> = Map(), last_dish: Text = "" }
@@ -14,11 +16,7 @@ pub fn best_for(dish: Dish) -> Int? { @saved.value.fewest_turns.get(dish.name) }
 
 pub fn stars_for(dish: Dish) -> Int { best_for(dish).map(turns => dish.puzzle.stars(turns)) else 0 }
 
-pub fn record(dish: Dish, turns: Int) {
-  @saved.change(
-    it => it.fewest_turns[dish.name] = min(turns, it.fewest_turns.get(dish.name) else turns)
-  )
-}
+pub fn record(game: Game) { @saved.change(it => keep_best(edit it.fewest_turns, game)) }
 
 pub fn last_dish() -> Dish {
   dishes.first_where(dish => dish.name == @saved.value.last_dish) else dishes[0]

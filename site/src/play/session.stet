@@ -28,7 +28,7 @@ pub fn play(grip: Grip) {
   twist = grip.twist() else return put_back(grip)
   before = copy @game.plate
   @sitting.play(twist)
-  if @is_won { scores.record(@dish, @game.turns()) }
+  if @is_won { scores.record(@game) }
   plates = stages(before, twist)
   @news = story_of(plates)
   show.start(beats_of_turn(before, grip, plates))

@@ -1,0 +1,79 @@
+// Plays the page at random for an evening, beside a plain model of all that its card shows.
+import random
+import test_tabs { BrowserTab, css }
+import ./player { best, news, order, party, press_all, sit_down, turns }
+import ./rules/menu { Dish, dishes }
+import ./rules/plate { Plate, Twist }
+import ./rules/search { solve }
+import ./rules/turn { after_turn }
+
+with test_tabs
+
+// The last of `games` is on the table, and each has its plate and its count of turns.
+type Model { dish: Dish, games: List<(Plate, Int)>, bests: Map<Text, Int> }
+
+fn Model.serving(dish: Dish, bests: Map<Text, Int>) -> Model {
+  Model { dish: copy dish, games: [(copy dish.puzzle.plate, 0)], bests: copy bests }
+}
+
+fn Model.game(self) -> (Plate, Int) { @games[@games.size - 1] }
+
+// Twists a plate of two rings by the keys, and checks what's said before the ring is let go.
+fn Model.play(edit self, tab: BrowserTab, twist: Twist) {
+  (plate, count) = @game()
+  press_all(tab, if twist.ring == 0 { "down down" } else { "up" })
+  press_all(tab, "right ".repeat(twist.notches))
+  promise = news(tab)
+  tab.press("enter")
+  outcome = after_turn(plate, twist)
+  expect promise.contains("Careful!") == (outcome is none)
+
+  after = outcome else return
+  expect promise.contains("Let go to feed") == (after.seats != plate.seats)
+  @games.push((after, count + 1))
+  if after.is_everyone_fed() and count < (@bests.get(@dish.name) else 1000) {
+    @bests[@dish.name] = count + 1
+  }
+}
+
+fn Model.compare(self, tab: BrowserTab) {
+  (plate, count) = @game()
+  expect tab.texts(css(".order h2")) == [@dish.name] and turns(tab) == "{count}"
+  expect party(tab).count(diner => diner.ends_with("hungry")) == plate.hungry_count()
+  expect best(tab) == (@bests.get(@dish.name).map(fewest => "{fewest}") else "–")
+  expect tab.is_enabled("Undo") == (@games.size > 1)
+  expect tab.is_visible(css(".bill")) == plate.is_everyone_fed()
+}
+
+test "the card agrees with a plain model, through twists, Undo, Restart, the menu and reloads" {
+  set_time_limit(300s)
+  var rng = random.new(each(1, 2))
+  tab = sit_down()
+  tab.set_reduced_motion(true)
+  var model = Model.serving(dishes[0], Map())
+  for step in 1..=45 {
+    (plate, count) = model.game()
+    roll = rng.below(10)
+    if step % 15 == 0 {
+      model = Model.serving(dishes[if model.dish == dishes[0] { 2 } else { 0 }], model.bests)
+      order(tab, model.dish.name)
+    } else if step % 22 == 0 {
+      model = Model.serving(model.dish, model.bests)
+      tab.reload()
+    } else if roll == 0 {
+      if count > 0 { model.games.push((model.dish.puzzle.plate, 0)) }
+      tab.press("r")
+    } else if roll == 1 or plate.is_everyone_fed() {
+      if model.games.size > 1 { _ = model.games.pop() }
+      tab.press("z")
+    } else if roll <= 6 and solve(plate, 10_000) is :found(way) {
+      model.play(tab, way[0])
+    } else {
+      model.play(tab, Twist { ring: rng.below(2), notches: rng.between(1, 7) })
+    }
+
+    model.compare(tab)
+  }
+
+  expect model.bests.size == 2
+}
