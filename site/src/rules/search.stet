@@ -39,7 +39,7 @@ pub type Search {
   finds: ProofOnly<List<Find>>,
 }
   claim is_frontier(@start, @finds, @next)
-  claim @finds.size == @visits.size
+  claim @finds.size == @visits.size <= @seen.size
   claim every i, visit in @visits {
     visit.position.base < @bases.size and visit.position.plate(@bases) == @finds[i].plate
   }
@@ -56,11 +56,13 @@ pub type Search {
       and if settled(position.plate(@bases)) is some(plate) { is_found(@finds, plate) }
   }
   claim every plate in @known_bases { is_found(@finds, plate) }
-  claim every method { @start == old @start }
+  claim every method {
+    @start == old @start and @max_positions == old @max_positions and @seen.size >= old @seen.size
+  }
 
 pub fn Search.new(plate: Plate, max_positions: Int) -> Search {
   require is_at_rest(plate)
-  claim result.start == plate
+  claim result.start == plate and result.max_positions == max_positions
 
   proof spin.starts_unturned(plate)
   position = Position { base: 0, spin: 0 }
@@ -79,6 +81,7 @@ pub fn Search.new(plate: Plate, max_positions: Int) -> Search {
 fn Search.way_to(self, index: Size) -> List<Twist> {
   require index < @visits.size
   claim result == @finds[index].way
+  decreases index
 
   (parent, twist) = @visits[index].came_from else return []
   @way_to(parent) + [twist]
@@ -112,11 +115,11 @@ fn Search.attempt(edit self, plate: Plate, twist: Twist) -> Bool {
   if after.is_everyone_fed() { return true }
   if after.seats == plate.seats {
     @visit(turned, twist, after)
-  } else if not @known_bases.has(after) {
-    @add_base(twist, after)
+  } else {
+    if not @known_bases.has(after) { @add_base(twist, after) }
+    @seen.add(turned)
   }
 
-  @seen.add(turned)
   false
 }
 
@@ -130,11 +133,13 @@ spec fn Search.leads_to(self, twist: Twist, after: Plate) -> Bool {
 
 fn Search.visit(edit self, position: Position, twist: Twist, after: Plate) {
   proved require @leads_to(twist, after)
+  proved require not @seen.has(position)
   proved require position.base < @bases.size and position.plate(@bases) == after
   claim @next == old @next and @bases == old @bases
   claim @finds == old @finds + [Find { plate: after, way: old @finds[@next].way + [twist] }]
 
   proof frontier.grows(@start, @finds, @next, twist, after)
+  @seen.add(position)
   @visits.push(Visit { position, came_from: (@next, twist) })
   @finds = proof_only(@finds + [Find { plate: after, way: @finds[@next].way + [twist] }])
 }
@@ -147,12 +152,12 @@ fn Search.add_base(edit self, twist: Twist, after: Plate) {
   @bases.push(after)
   @visit(position, twist, after)
   @known_bases.add(after)
-  @seen.add(position)
 }
 
 // Returns the twist from the next visit that feeds the last diner, or else moves on from it.
 fn Search.explore(edit self) -> Twist? {
   require @next < @visits.size
+  claim if result is none { @next == old @next + 1 }
   claim if result is some(twist) {
     @next < @visits.size and wins(@start, @finds[@next].way + [twist])
   }
@@ -182,15 +187,25 @@ fn Search.explore(edit self) -> Twist? {
   none
 }
 
+fn Search.work(self) -> Int { @seen.size + @next }
+
 // Tries about `effort` more positions, and returns none if there's more to do.
 pub fn Search.advance(edit self, effort: Int) -> Verdict? {
+  claim terminates
   claim if result is some(verdict) { is_right(verdict, @start) }
   claim if result == Verdict.gave_up { @seen.size > @max_positions }
 
+  // It can't go on asking for more time, since its work is bounded by `max_positions`.
+  claim if result is none and effort > 0 {
+    old @work() < @work() and old @work() <= 2 * @max_positions
+  }
+
   if @start.is_everyone_fed() { return :found([]) }
 
-  pause_at = @seen.size + @next + effort
-  while @seen.size + @next < pause_at {
+  pause_at = @work() + effort
+  while @work() < pause_at {
+    decreases pause_at - @work()
+
     proof frontier.misses_no_win(@start, @finds, @next)
     if @next == @visits.size { return :impossible }
     if @seen.size > @max_positions { return :gave_up }
@@ -205,10 +220,13 @@ pub fn Search.advance(edit self, effort: Int) -> Verdict? {
 
 pub fn solve(plate: Plate, max_positions: Int) -> Verdict {
   require is_at_rest(plate)
+  claim terminates
   claim is_right(result, plate)
 
   var search = Search(plate, max_positions)
   loop {
+    decreases max(2 * max_positions + 1 - search.work(), 0)
+
     if search.advance(1000) is some(verdict) { return verdict }
   }
 }

@@ -33,6 +33,7 @@ pub spec fn is_twisted(before: Int, twist: Twist, after: Int) -> Bool {
 
 pub fn spin_after(spin: Spin, twist: Twist) -> Spin {
   claim is_twisted(spin, twist, result)
+  decreases twist.ring
 
   (outer, inner) = (spin / slice_count, spin % slice_count)
   if twist.ring == 0 {
