@@ -39,8 +39,6 @@ pub fn Puzzle.recipe_from(self, current: Plate) -> List<Twist>? {
 
   var plate = copy @plate
   for done, twist in @recipe {
-    invariant played(@plate, @recipe[..done]) == plate
-
     proof ways.resumes(@plate, @recipe, done, plate)
     if plate == current { return @recipe[done..] }
     proof ways.stops_early(@plate, @recipe, done + 1)

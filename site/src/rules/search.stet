@@ -80,6 +80,7 @@ pub fn Search.new(plate: Plate, max_positions: Int) -> Search {
 
 fn Search.way_to(self, index: Size) -> List<Twist> {
   require index < @visits.size
+  claim terminates
   claim result == @finds[index].way
   decreases index
 
@@ -165,12 +166,8 @@ fn Search.explore(edit self) -> Twist? {
   plate = @visits[@next].position.plate(@bases)
   for ring in 0..plate.ring_count() {
     invariant @next < @visits.size and plate == @finds[@next].plate
-    invariant every twist: Twist {
-      if twist.ring < ring { has_tried(@finds, plate, twist) }
-    }
 
     for notches in 1..slice_count {
-      invariant @next < @visits.size and plate == @finds[@next].plate
       invariant every other: Twist {
         if other.ring < ring or (other.ring == ring and other.notches < notches) {
           has_tried(@finds, plate, other)

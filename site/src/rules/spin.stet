@@ -73,27 +73,10 @@ pub fn spun(base: Plate, spin: Spin) -> Plate {
   plate
 }
 
-proof fn same_tiles(one: Plate, other: Plate) {
-  require one.seats == other.seats and one.ring_count() == other.ring_count()
-  require every slice in 0..slice_count {
-    every ring in 0..one.ring_count() { one.slices[slice][ring] == other.slices[slice][ring] }
-  }
-
-  claim one == other
-
-  prove every slice in 0..slice_count { one.slices[slice] == other.slices[slice] }
-}
-
-pub proof fn starts_unturned(base: Plate) {
-  claim spun(base, 0) == base
-
-  same_tiles(spun(base, 0), base)
-}
+pub proof fn starts_unturned(base: Plate) { claim spun(base, 0) == base }
 
 // Twisting the number is as good as twisting the plate.
 pub proof fn twists_alike(base: Plate, before: Spin, twist: Twist, after: Spin) {
   require twist.ring < base.ring_count() and is_twisted(before, twist, after)
   claim spun(base, after) == spun(base, before).twisted(twist)
-
-  same_tiles(spun(base, after), spun(base, before).twisted(twist))
 }
