@@ -158,6 +158,16 @@ test "the bill shows the stars, and only the best score is kept" {
   expect tab.is_visible("3 of 60 stars") and tab.count(css(".dish .earned")) == 3
 }
 
+test "choosing the dish that's on the table keeps its game, unless that's finished" {
+  tab = sit_down()
+  twist(tab, outer, 3.0)
+  order(tab, "Table for Two")
+  expect turns(tab) == "1" and tab.is_enabled("Undo")
+  twist(tab, inner, 4.0)
+  order(tab, "Table for Two")
+  expect turns(tab) == "0" and best(tab) == "2"
+}
+
 test "scores that another tab has only just saved aren't lost or made worse" {
   tab = sit_down()
   for (radius, notches) in [(outer, 3.0), (inner, 1.0)] { twist(tab, radius, notches) }
