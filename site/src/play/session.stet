@@ -17,7 +17,7 @@ pub live can_undo = @sitting.can_undo()
 pub live is_won = @game.plate.is_everyone_fed()
 
 pub fn serve(next: Dish) {
-  @sitting = Sitting(next)
+  @sitting.order(next)
   scores.remember(next)
   @news = ""
   show.start(beats_of_arrival(@game.plate))

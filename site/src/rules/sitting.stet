@@ -26,6 +26,17 @@ pub fn Sitting.can_undo(self) -> Bool {
   @history.can_undo()
 }
 
+pub fn Sitting.order(edit self, dish: Dish) {
+  // A game in play is given up only for another dish.
+  claim if dish == old @game.dish and not old @game.plate.is_everyone_fed() {
+    identical(self, old self)
+  } else {
+    @game == Game(dish) and @earlier() is none
+  }
+
+  self = Sitting(dish)
+}
+
 pub fn Sitting.play(edit self, twist: Twist) {
   require twist.ring < @game.plate.ring_count()
   claim @game.dish == old @game.dish
