@@ -34,7 +34,7 @@ pub fn Sitting.order(edit self, dish: Dish) {
     @game == Game(dish) and @earlier() is none
   }
 
-  self = Sitting(dish)
+  if dish != @game.dish or @game.plate.is_everyone_fed() { self = Sitting(dish) }
 }
 
 pub fn Sitting.play(edit self, twist: Twist) {
