@@ -243,6 +243,15 @@ test "hints follow the recipe, and find a new way once the player has left it" {
   expect news(tab).starts_with("Drag a ring") and color(tab, 3.0, outer + 46.0) != "#ffffff"
 }
 
+test "the arrow keys twist the ring that a hint has lit" {
+  tab = sit_down()
+  order(tab, "Meet Me Halfway")
+  press_all(tab, "up h")
+  expect news(tab).starts_with("Twist the inner ring")
+  tab.press("right")
+  expect news(tab).starts_with("Enter twists the inner ring")
+}
+
 test "the player is told when a slurp has left someone with no way to eat" {
   tab = sit_down()
   order(tab, "Two for One")
