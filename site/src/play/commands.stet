@@ -31,16 +31,20 @@ pub const all: List<Command<Move>> = [
 pub live available =
   all.filter(command => hands.grip is not none or command.id is not :let_go | :put_back)
 
+// The canvas lights this ring, and the arrow keys act on it.
+pub live lit_ring = hands.ring_to_light(chef.hint?.ring)
+
 pub fn run(move: Move) {
   match move {
-    :outward => hands.choose_ring(1)
-    :inward => hands.choose_ring(-1)
-    :clockwise => hands.nudge(1.0)
-    :counterclockwise => hands.nudge(-1.0)
+    :outward => hands.choose_ring(@lit_ring, 1)
+    :inward => hands.choose_ring(@lit_ring, -1)
+    :clockwise => hands.nudge(@lit_ring, 1.0)
+    :counterclockwise => hands.nudge(@lit_ring, -1.0)
     :let_go => hands.let_go()
     :put_back => hands.drop()
     :hint => {
       hands.drop()
+      hands.forget_choice()
       chef.ask()
     }
     :undo => {

@@ -11,7 +11,7 @@ pub var grip: Grip? = none
 var drag: Drag? = none
 var hovered: Point? = none
 
-// The ring that the arrow keys will twist, counting from 0 at the rim.
+// The ring that the arrow keys last chose, counting from 0 at the rim.
 var chosen_depth: Int? = none
 
 live ring_count = session.game.plate.ring_count()
@@ -20,13 +20,11 @@ pub live is_using_keys = @grip is not none and @drag is none
 
 pub live hovered_ring = ring_under(@hovered)
 
-// The ring that's held, or else the one that a press or a key would take hold of.
-pub live lit_ring = ring_to_light()
-
-fn ring_to_light() -> Size? {
+pub fn ring_to_light(hinted: Size?) -> Size? {
   if session.is_won { return none }
   if @grip is some(grip) { return grip.ring }
-  @chosen_ring else try @hovered_ring
+  if @chosen_ring is some(ring) { return ring }
+  if hinted is none { @hovered_ring } else { hinted }
 }
 
 fn ring_under(point: Point?) -> Size? {
@@ -69,17 +67,19 @@ pub fn interrupt(event: PointerEvent) {
   if @drag?.pointer == event.id { drop() }
 }
 
-// The first press only lights the outer ring.
-pub fn choose_ring(outward: Int) {
+pub fn forget_choice() { @chosen_depth = none }
+
+// If no ring is lit, this only lights the outer one.
+pub fn choose_ring(lit_ring: Size?, outward: Int) {
   if @drag is not none { return }
   drop()
   @chosen_depth =
-    @chosen_ring.map(ring => @ring_count - 1 - (ring + outward).clamp(0, @ring_count - 1)) else 0
+    lit_ring.map(ring => @ring_count - 1 - (ring + outward).clamp(0, @ring_count - 1)) else 0
 }
 
-pub fn nudge(notches: F64) {
+pub fn nudge(lit_ring: Size?, notches: F64) {
   if @drag is not none or session.is_won { return }
-  if @chosen_depth is none { @chosen_depth = 0 }
+  @chosen_depth = lit_ring.map(ring => @ring_count - 1 - ring) else 0
   held = @grip else Grip { ring: @chosen_ring else return }
   @grip = Grip { ..held, turned: held.turned + notches }
   sounds.tick()

@@ -3,6 +3,7 @@ import browser
 import ../picture/painter { paint }
 import ../picture/scene { Scene }
 import ../play/chef
+import ../play/commands
 import ../play/grip { arrow_for }
 import ../play/hands
 import ../play/session
@@ -15,8 +16,7 @@ fn current_scene() -> Scene {
   }
 
   arrow = if chef.hint is some(hint) { arrow_for(hint, hands.grip) } else { none }
-  lit_ring = if hands.grip is none and arrow is not none { arrow?.ring } else { hands.lit_ring }
-  scene = Scene { plate: session.game.plate, party, lit_ring, arrow }
+  scene = Scene { plate: session.game.plate, party, lit_ring: commands.lit_ring, arrow }
   if hands.grip is some(grip) { scene.turned(grip.ring, grip.turned) } else { scene }
 }
 
