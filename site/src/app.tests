@@ -115,6 +115,16 @@ test "a twist that joins two diners springs back, and costs nothing" {
   expect turns(tab) == "0" and tab.is_disabled("Undo")
 }
 
+test "a refused twist is explained even while a hint is showing" {
+  tab = sit_down()
+  order(tab, "Bella Notte")
+  tab.click("Hint")
+  twist(tab, outer, 4.0)
+  expect news(tab) == "Alba and Basil would share a noodle! That twist doesn't count."
+  tab.click("Hint")
+  expect news(tab) == "Twist the inner ring 1 notch clockwise. You can finish in 2 more turns."
+}
+
 test "a held ring warns of a join that would only come after the slide" {
   tab = sit_down()
   order(tab, "The Last Noodle")
