@@ -23,7 +23,9 @@ pub live hint: Twist? = if @is_asked and @verdict is some(:found(way)) { way.fir
 live has_anyone_eaten = session.game.plate.seats != session.dish.puzzle.plate.seats
 
 pub fn ask() {
-  if not session.is_won { @asked_about = session.game.plate }
+  if session.is_won { return }
+  @asked_about = session.game.plate
+  session.clear_news()
 }
 
 task forget_the_question {

@@ -36,6 +36,8 @@ pub fn play(grip: Grip) {
 
 pub fn put_back(grip: Grip) { show.start([spring_back(@game.plate, grip)]) }
 
+pub fn clear_news() { @news = "" }
+
 pub fn take_back() {
   @sitting.take_back()
   @news = ""

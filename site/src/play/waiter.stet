@@ -12,8 +12,9 @@ fn most_pressing() -> Text {
     return "What's left can't feed everyone now. Undo, and try another way."
   }
 
-  if chef.is_asked { return from_the_chef() }
-  if session.news.is_empty() { session.dish.note } else { session.news }
+  // Asking the chef clears the news, so any that's here is newer than the question.
+  if not session.news.is_empty() { return session.news }
+  if chef.is_asked { from_the_chef() } else { session.dish.note }
 }
 
 fn about_the_grip() -> Text? {
