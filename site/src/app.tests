@@ -329,6 +329,14 @@ test "the plate and its buttons fit on a phone, either way up" {
   }
 }
 
+test "the plate can be played in half of a phone's screen" {
+  tab = sit_down()
+  tab.resize(412, 400)
+  expect tab.bounding_box(css(canvas)).width >= 256.0
+  twist(tab, outer, 3.0)
+  expect news(tab) == "Slurp! That fed Basil."
+}
+
 test "with reduced motion, a turn is over at once" {
   tab = sit_down()
   tab.set_reduced_motion(true)
