@@ -337,6 +337,19 @@ test "the plate can be played in half of a phone's screen" {
   expect news(tab) == "Slurp! That fed Basil."
 }
 
+test "in a window of any shape, the plate is big enough to play, and nothing spills sideways" {
+  set_time_limit(180s)
+  tab = sit_down()
+  for width in [320, 480, 630, 640, 900, 1400] {
+    for height in [256, 400, 620, 900] {
+      tab.resize(width, height)
+      plate = tab.bounding_box(css(".setting"))
+      expect plate.width >= 256.0 and not tab.overflows_horizontally(css("html"))
+      expect not plate.overlaps(tab.bounding_box(css(".order")))
+    }
+  }
+}
+
 test "with reduced motion, a turn is over at once" {
   tab = sit_down()
   tab.set_reduced_motion(true)
