@@ -68,8 +68,8 @@ h1 small { display: block; color: var(--paper); font-size: 0.42em; font-weight: 
 #plate.can-grab { cursor: grab }
 #plate.grabbing { cursor: grabbing }
 
-/* On a tall screen the card goes under the plate. */
-@media (max-aspect-ratio: 1 / 1) {
+/* On a screen that is tall or narrow, the card goes under the plate. */
+@media (max-aspect-ratio: 1 / 1), (max-width: 39.5rem) {
   main {
     grid-template: "header" auto "plate" auto "order" auto / min(100vw, max(100dvh - 17rem, 20rem));
     align-content: center;
@@ -79,7 +79,7 @@ h1 small { display: block; color: var(--paper); font-size: 0.42em; font-weight: 
   main > header { margin: 0 0.75rem }
 }
 
-@media (max-aspect-ratio: 1 / 1), (max-height: 38rem) {
+@media (max-aspect-ratio: 1 / 1), (max-width: 39.5rem), (max-height: 38rem) {
   main > header { grid-template-columns: 1fr auto; align-items: center; gap: 0.4rem }
   h1 { font-size: 2.1rem }
 }

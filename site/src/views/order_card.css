@@ -44,12 +44,12 @@ h2 { font: 700 1.7rem / 1.1 var(--font-heading) }
 .actions { display: flex; gap: 0.4rem }
 .actions button { flex: 1; min-height: 2.75rem; padding-inline: 0.4rem }
 
-@media (max-aspect-ratio: 1 / 1) {
+@media (max-aspect-ratio: 1 / 1), (max-width: 39.5rem) {
   .order { margin-inline: 0.6rem }
 }
 
 /* Where room is short, the faces show who's hungry, and the list is left for screen readers. */
-@media (max-aspect-ratio: 1 / 1), (max-height: 38rem) {
+@media (max-aspect-ratio: 1 / 1), (max-width: 39.5rem), (max-height: 38rem) {
   .order { grid-template-columns: 1fr auto; align-items: center; gap: 0.5rem; padding: 1.1rem }
   .party { position: absolute; width: 1px; height: 1px; overflow: hidden; clip-path: inset(50%) }
   .news, .actions { grid-column: 1 / -1 }
