@@ -50,7 +50,9 @@ pub fn Cook.new(seed: Int) -> Cook { Cook { rng: random.new(seed), trial: none }
 pub fn Cook.advance(edit self, effort: Int) -> Puzzle? {
   // A special's par can't be beaten, and is never less than four.
   claim if result is some(puzzle) {
-    is_right(:found(puzzle.recipe), puzzle.plate) and puzzle.par() >= 4
+    is_right(:found(puzzle.recipe), puzzle.plate)
+      and puzzle.recipe.size == puzzle.par()
+      and puzzle.par() >= 4
   }
 
   if edit @trial is some(search) {

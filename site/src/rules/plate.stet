@@ -12,6 +12,8 @@ pub data Twist { ring: Size, notches: Notches }
 
 // The same twist in as few notches as it can be made, where a negative number is counterclockwise.
 pub fn Twist.shorter_way(self) -> Int {
+  claim (result + slice_count) % slice_count == @notches and 2 * result.abs() <= slice_count
+
   if 2 * @notches <= slice_count { @notches } else { @notches - slice_count }
 }
 
