@@ -9,6 +9,10 @@ pub type Side = outer | right | inner | left
 pub type Piece = link(Side, Side) | meatball(Side, Diner)
 
 pub fn Piece.touches(self, side: Side) -> Bool {
+  // The definition of a strand relies on this, as well as the code that follows one.
+  spec is_link_end = any far: Side { self == :link(side, far) or self == :link(far, side) }
+  claim result == (is_link_end or any diner: Diner { self == :meatball(side, diner) })
+
   match self {
     :link(one, other) => side == one or side == other
     :meatball(one, _) => side == one
