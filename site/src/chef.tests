@@ -1,0 +1,45 @@
+// Silence on the card means that the plate can still be finished, so the chef has to speak up.
+import test_tabs { BrowserTab, becomes_true }
+import ./player { news, order, press_all, sit_down }
+
+with test_tabs
+
+const cannot_tell = "The chef can't tell if this can still be finished."
+
+// Inner by 1, the third ring in by 4, the second ring in by 3 and outer by 2, which is a dead end.
+const stumping_keys = "down down down down right enter up right right right right enter "
+  + "up right right right enter up right right enter"
+
+fn sit_at_the_last_noodle() -> BrowserTab {
+  tab = sit_down()
+  tab.set_reduced_motion(true)
+  order(tab, "The Last Noodle")
+  tab
+}
+
+fn comes_to_say(tab: BrowserTab, words: Str) -> Bool { becomes_true(30s, () => news(tab) == words) }
+
+test "a chef who gives up says so unasked, after the news, and in answer to Hint" {
+  set_time_limit(180s)
+  tab = sit_at_the_last_noodle()
+  press_all(tab, stumping_keys)
+  expect news(tab) == "Slurp! That fed Alba."
+  expect comes_to_say(tab, "Slurp! That fed Alba. {cannot_tell}")
+
+  tab.press("right")
+  expect news(tab) == "Enter twists the outer ring 1 notch clockwise."
+  tab.press("escape")
+  expect news(tab) == "Slurp! That fed Alba. {cannot_tell}"
+
+  tab.click("Hint")
+  expect news(tab) == cannot_tell
+  tab.click("Undo")
+  expect news(tab).starts_with("The whole table")
+}
+
+test "the chef says the same on giving up at a plate that can be finished" {
+  set_time_limit(180s)
+  tab = sit_at_the_last_noodle()
+  press_all(tab, "down down down down right enter up up left left enter")
+  expect comes_to_say(tab, "Slurp! That fed Cleo. {cannot_tell}")
+}
