@@ -1,0 +1,26 @@
+// What the card says between twists.
+import ../rules/game { Game }
+import ../rules/search { Verdict }
+import ./words { twist_in_words }
+
+const dead_end = "What's left can't feed everyone now. Undo, and try another way."
+const cannot_tell = "The chef can't tell if this can still be finished."
+
+// `verdict` is none until the chef has one, and `news` is empty if the last twist made none.
+pub fn remark_on(game: Game, verdict: Verdict?, news: Str, is_asked: Bool) -> Text {
+  // Once the chef has looked, a card with no warning means that there's a way to finish.
+  claim if verdict is not none
+      and not (result.ends_with(dead_end) or result.ends_with(cannot_tell)) {
+    verdict is some(:found(_))
+  }
+
+  if verdict == Verdict.impossible { return dead_end }
+
+  // Asking the chef clears the news, so any that's here is newer than the question.
+  if not news.is_empty() { return news }
+  if not is_asked { return game.dish.note }
+  answer = verdict else return "The chef is thinking…"
+  :found(way) = answer else return "The chef is stumped. Undo or restart, and ask again."
+  twist = twist_in_words(way[0], game.plate.ring_count())
+  "Twist {twist}. You can finish in {way.size.with_noun("more turn", "more turns")}."
+}
