@@ -1,5 +1,5 @@
 // Silence on the card means that the plate can still be finished, so the chef has to speak up.
-import test_tabs { BrowserTab, becomes_true }
+import test_tabs { BrowserTab, becomes_true, css }
 import ./player { news, order, press_all, sit_down }
 
 with test_tabs
@@ -42,4 +42,19 @@ test "the chef says the same on giving up at a plate that can be finished" {
   tab = sit_at_the_last_noodle()
   press_all(tab, "down down down down right enter up up left left enter")
   expect comes_to_say(tab, "Slurp! That fed Cleo. {cannot_tell}")
+}
+
+test "the chef's words follow a refusal too, and fit the card on a phone, either way up" {
+  set_time_limit(180s)
+  tab = sit_at_the_last_noodle()
+  press_all(tab, "down down down down right enter up up left left enter up left left enter")
+  refusal = "Alba and Basil would share a noodle! That twist doesn't count."
+  expect comes_to_say(tab, "{refusal} {cannot_tell}")
+  for (width, height) in [(390, 680), (360, 640), (844, 390)] {
+    tab.resize(width, height)
+    (words, button) = (tab.bounding_box(css(".news")), tab.bounding_box("Hint"))
+    expect not tab.overflows_horizontally(css("html"))
+      and not tab.overflows_horizontally(css(".news"))
+    expect words.y + words.height <= button.y and button.y + button.height <= F64(height)
+  }
 }

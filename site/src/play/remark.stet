@@ -14,13 +14,16 @@ pub fn remark_on(game: Game, verdict: Verdict?, news: Str, is_asked: Bool) -> Te
     verdict is some(:found(_))
   }
 
-  if verdict == Verdict.impossible { return dead_end }
-
   // Asking the chef clears the news, so any that's here is newer than the question.
-  if not news.is_empty() { return news }
-  if not is_asked { return game.dish.note }
-  answer = verdict else return "The chef is thinking…"
-  :found(way) = answer else return "The chef is stumped. Undo or restart, and ask again."
-  twist = twist_in_words(way[0], game.plate.ring_count())
-  "Twist {twist}. You can finish in {way.size.with_noun("more turn", "more turns")}."
+  match verdict {
+    some(:impossible) => dead_end
+    some(:gave_up) => if news.is_empty() { cannot_tell } else { "{news} {cannot_tell}" }
+    _ if not news.is_empty() => news
+    _ if not is_asked => game.dish.note
+    none => "The chef is thinking…"
+    some(:found(way)) => {
+      twist = twist_in_words(way[0], game.plate.ring_count())
+      "Twist {twist}. You can finish in {way.size.with_noun("more turn", "more turns")}."
+    }
+  }
 }
