@@ -214,6 +214,20 @@ test "a plate can be finished with the keys, even while a button has the focus" 
   expect tab.texts(css(".order h2")) == ["Meet Me Halfway"]
 }
 
+test "Enter presses the focused button once the keys have brought a ring back" {
+  tab = sit_down()
+  for route in ["right left", "right ".repeat(8)] {
+    tab.focus("Menu")
+    press_all(tab, "{route} enter")
+    expect tab.count(css("dialog")) == 1 and turns(tab) == "0"
+    tab.click("Close")
+  }
+
+  tab.focus("Menu")
+  press_all(tab, "right right right enter")
+  expect tab.count(css("dialog")) == 0 and turns(tab) == "1"
+}
+
 test "a held ring is put back by Escape, by choosing another, by Undo or by opening a dialog" {
   tab = sit_down()
   press_all(tab, "right escape enter right down enter")
