@@ -1,7 +1,7 @@
 // Whatever has lit a ring, the keys act on the one that the player can see is lit.
 import random
 import test_tabs { BrowserTab }
-import ./player { color, news, order, point_at, press_all, sit_down }
+import ./player { color, news, order, point_at, press_all, sit_down, turns }
 
 with test_tabs
 
@@ -49,5 +49,38 @@ test "Up and Down move the light, and Right twists the ring that's lit" {
         tab.press("escape")
       }
     }
+  }
+}
+
+test "after any keys, Enter takes a turn if a ring is out of place, or else presses a button" {
+  set_time_limit(300s)
+  var rng = random.new(1)
+  tab = sit_down()
+  tab.set_reduced_motion(true)
+
+  // This dish has one diner, so none of its twists is refused.
+  order(tab, "The Long Way Home")
+  tab.focus("Mute")
+  strokes: List<(Text, Int)> = [("right", 1), ("left", -1), ("right right right right", 4)]
+  for _ in 0..20 {
+    var notches = 0
+    for _ in 0..rng.between(1, 4) {
+      if rng.below(8) == 0 {
+        tab.press(["up", "down", "escape"][rng.below(3)])
+        notches = 0
+      } else {
+        (keys, moved) = strokes[rng.below(strokes.size)]
+        press_all(tab, keys)
+        notches += moved
+      }
+    }
+
+    (lit, was_muted) = (lit_ring(tab), tab.is_visible("Unmute"))
+    tab.press("enter")
+    is_in_place = notches % 8 == 0
+    expect (tab.is_visible("Unmute") != was_muted) == is_in_place
+    expect turns(tab) == if is_in_place { "0" } else { "1" }
+    expect lit_ring(tab) == lit
+    tab.press("z")
   }
 }
