@@ -41,6 +41,9 @@ test "the chef says the same on giving up at a plate that can be finished" {
   set_time_limit(180s)
   tab = sit_at_the_last_noodle()
   press_all(tab, "down down down down right enter up up left left enter")
+
+  // The chef waits while a ring is held, which this one no longer is.
+  press_all(tab, "right left")
   expect comes_to_say(tab, "Slurp! That fed Cleo. {cannot_tell}")
 }
 

@@ -1,6 +1,6 @@
 // Whatever has lit a ring, the keys act on the one that the player can see is lit.
 import random
-import test_tabs { BrowserTab }
+import test_tabs { BrowserTab, wait }
 import ./player { color, news, order, point_at, press_all, sit_down, turns }
 
 with test_tabs
@@ -50,6 +50,19 @@ test "Up and Down move the light, and Right twists the ring that's lit" {
       }
     }
   }
+}
+
+test "a ring stays lit as the keys bring it back, and afterward" {
+  tab = sit_down()
+  order(tab, "Cacio e Pepe")
+  press_all(tab, "down down right")
+  wait(1s)
+  tab.press("left")
+
+  // The first look comes while the ring is still moving.
+  for _ in 0..4 { expect color(tab, 0.33, radii[1]) == "#e8642c" }
+  tab.press("right")
+  expect news(tab).starts_with("Enter twists the middle ring 1 notch clockwise.")
 }
 
 test "after any keys, Enter takes a turn if a ring is out of place, or else presses a button" {

@@ -9,7 +9,14 @@ import ./grip { Grip }
 
 pub type Act = spin(ring: Size, from: F64, to: F64) | slurp | slide | kiss
 
-pub data Beat { plate: Plate, act: Act, seconds: F64, is_rewinding: Bool = false }
+pub data Beat {
+  plate: Plate,
+  act: Act,
+  seconds: F64,
+  is_rewinding: Bool = false,
+  // Whether the ring that's lit stays so while this plays.
+  shows_light: Bool = false,
+}
 
 pub fn spin(plate: Plate, ring: Size, from: F64, to: F64) -> Beat {
   Beat { plate, act: :spin(ring, from, to), seconds: 0.1 + 0.13 * (to - from).abs() }

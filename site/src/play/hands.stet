@@ -1,7 +1,7 @@
 // Turns what the player does with the pointer or the keys into twists.
 import ../picture/layout { Layout, angle_of, table_point }
 import ../picture/point { Point }
-import ./beats { spin }
+import ./beats { Beat, spin }
 import ./grip { Drag, Grip }
 import ./session
 import ./show
@@ -81,9 +81,13 @@ pub fn nudge(lit_ring: Size?, notches: F64) {
   if @drag is not none or session.is_won { return }
   @chosen_depth = lit_ring.map(ring => @ring_count - 1 - ring) else 0
   held = @grip else Grip { ring: @chosen_ring else return }
-  @grip = Grip { ..held, turned: held.turned + notches }
+  moved = Grip { ..held, turned: held.turned + notches }
+
+  // A ring that's back where it began is no longer held. It's still chosen, so it stays lit.
+  @grip = if moved.twist() is none { none } else { moved }
   sounds.tick()
-  show.start([spin(session.game.plate, held.ring, held.turned, held.turned + notches)])
+  beat = spin(session.game.plate, held.ring, held.turned, moved.turned)
+  show.start([Beat { ..beat, shows_light: true }])
 }
 
 pub fn let_go() {

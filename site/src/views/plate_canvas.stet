@@ -12,7 +12,8 @@ import ../play/show
 fn current_scene() -> Scene {
   party = session.dish.puzzle.plate.seats
   if show.beat is some(beat) {
-    return Scene { ..beat.scene(party, show.progress), lit_ring: hands.grip?.ring }
+    lit_ring = if beat.shows_light { commands.lit_ring } else { none }
+    return Scene { ..beat.scene(party, show.progress), lit_ring }
   }
 
   arrow = if chef.hint is some(hint) { arrow_for(hint, hands.grip) } else { none }
