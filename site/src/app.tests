@@ -202,6 +202,36 @@ test "saved scores that can't be read are ignored" {
   expect tab.texts(css(".order h2")) == ["Table for Two"]
 }
 
+test "a saved score below par counts as none, and the next finished game replaces it" {
+  tab = sit_down()
+  tab.store(
+    :local,
+    "noodles",
+    `{"fewest_turns":{"Table for Two":-3,"Bella Notte":1,"Meet Me Halfway":4}}`,
+  )
+  tab.reload()
+  for (dish, shown, stars) in [
+    ("Bella Notte", "–", 0), ("Meet Me Halfway", "4", 2), ("Table for Two", "–", 0),
+  ] {
+    order(tab, dish)
+    expect best(tab) == shown
+    tab.click("Menu")
+    expect tab.count(css(".dish[aria-current=true] .earned")) == stars
+    expect tab.is_visible("2 of 60 stars")
+    tab.click("Close")
+  }
+
+  for (radius, notches) in [(outer, 3.0), (inner, 1.0), (inner, 3.0)] {
+    twist(tab, radius, notches)
+  }
+
+  expect best(tab) == "3"
+  tab.reload()
+  expect best(tab) == "3"
+  tab.click("Menu")
+  expect tab.is_visible("4 of 60 stars")
+}
+
 test "a plate can be finished with the keys, even while a button has the focus" {
   tab = sit_down()
   tab.focus("Menu")
