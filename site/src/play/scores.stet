@@ -1,7 +1,7 @@
 // What the browser remembers between visits.
 import json { Json }
 import storage
-import ../rules/best { keep_best }
+import ../rules/best { best_of, keep_best }
 import ../rules/game { Game }
 import ../rules/menu { Dish, dishes }
 
@@ -12,7 +12,7 @@ live saved = storage.slot("noodles", Saved {})
 
 pub live total_stars = dishes.sum(dish => stars_for(dish))
 
-pub fn best_for(dish: Dish) -> Int? { @saved.value.fewest_turns.get(dish.name) }
+pub fn best_for(dish: Dish) -> Int? { best_of(@saved.value.fewest_turns, dish) }
 
 pub fn stars_for(dish: Dish) -> Int { best_for(dish).map(turns => dish.puzzle.stars(turns)) else 0 }
 

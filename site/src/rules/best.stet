@@ -1,6 +1,16 @@
 // Best scores, which are the fewest turns that each dish has taken, by the dish's name.
 import ./game { Game }
+import ./menu { Dish }
 import ./ways { wins }
+
+pub fn best_of(bests: Map<Text, Int>, dish: Dish) -> Int? {
+  // Par can't be beaten, so nobody earned a score below it. Any other that's saved counts.
+  claim every turns: Int {
+    (result == turns) == (bests.get(dish.name) == turns and turns >= dish.puzzle.par())
+  }
+
+  bests.get(dish.name)
+}
 
 pub fn keep_best(edit bests: Map<Text, Int>, game: Game) {
   spec is_finished = wins(game.dish.puzzle.plate, game.twists)
@@ -17,6 +27,11 @@ pub fn keep_best(edit bests: Map<Text, Int>, game: Game) {
   // And every finished game counts.
   claim if is_finished {
     bests.get(game.dish.name) is some(best) and best <= game.twists.size
+  }
+
+  // Whatever was saved, the dish then has a score to show, since par is the shortest way.
+  claim if is_finished and game.twists.size >= game.dish.puzzle.par() {
+    bests.get(game.dish.name) is some(best) and best >= game.dish.puzzle.par()
   }
 
   if not game.plate.is_everyone_fed() { return }
