@@ -9,14 +9,18 @@ pub fn best_of(bests: Map<Text, Int>, dish: Dish) -> Int? {
     (result == turns) == (bests.get(dish.name) == turns and turns >= dish.puzzle.par())
   }
 
-  bests.get(dish.name)
+  saved = try bests.get(dish.name)
+  if saved < dish.puzzle.par() { none } else { saved }
 }
 
 pub fn keep_best(edit bests: Map<Text, Int>, game: Game) {
   spec is_finished = wins(game.dish.puzzle.plate, game.twists)
 
-  // No score is lost, or gets worse.
-  claim every name, turns in old bests { bests.get(name) is some(best) and best <= turns }
+  // No score is lost, or gets worse, unless it's one for this dish that nobody could have earned.
+  claim every name, turns in old bests {
+    (bests.get(name) is some(best) and best <= turns)
+      or (name == game.dish.name and turns < game.dish.puzzle.par())
+  }
 
   // A score comes only from a finished game of that dish, and is the turns that it took.
   claim every name, turns in bests {
@@ -35,5 +39,5 @@ pub fn keep_best(edit bests: Map<Text, Int>, game: Game) {
   }
 
   if not game.plate.is_everyone_fed() { return }
-  bests[game.dish.name] = min(game.turns(), bests.get(game.dish.name) else game.turns())
+  bests[game.dish.name] = min(game.turns(), best_of(bests, game.dish) else game.turns())
 }
