@@ -40,6 +40,26 @@ pub fn Game.play(edit self, twist: Twist) -> Bool {
   true
 }
 
+// The game that these twists make, or none if they can't all be played.
+pub fn Game.replayed(dish: Dish, twists: [Twist]) -> Game? {
+  claim (result is none) == (played(dish.puzzle.plate, twists) is none)
+  claim if result is some(game) { game.dish == dish and game.twists == twists }
+
+  var game = Game(dish)
+  for twist in twists {
+    if twist.ring >= game.plate.ring_count() or not game.play(twist) { return none }
+  }
+
+  game
+}
+
+pub fn Game.before_last_turn(self) -> Game {
+  require @turns() > 0
+  claim result.dish == @dish and result.twists == @twists[..@turns() - 1]
+
+  Game.replayed(@dish, @twists[..@turns() - 1]) else panic("a game's own turns can be played")
+}
+
 // The same rule in the brief's terms, which doesn't rely on how the code follows a noodle: in any
 // game, there's no strand that joins two forks, and none that's waiting to be eaten.
 pub proof fn nobody_shares(game: Game, seat: Slice, other: Slice, steps: [Step]) {

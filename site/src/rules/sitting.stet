@@ -1,29 +1,28 @@
-// The game on the table, with the earlier ones that Undo brings back.
-import extra/undo
+// The game on the table, with what Undo brings back.
 import ./game { Game }
 import ./menu { Dish }
 import ./plate { Twist }
 import ./turn { after_turn }
 
-pub type Sitting { pub readonly game: Game, history: undo.History<Game> }
-  claim @history.max_steps >= 1000
+// A game knows its own turns, so Undo needs nothing more than the games that Restart has cleared.
+pub type Sitting { pub readonly game: Game, cleared: List<Game> }
+  claim every earlier in @cleared { earlier.dish == @game.dish }
 
 pub fn Sitting.new(dish: Dish) -> Sitting {
-  claim result.game == Game(dish) and result.earlier() is none
+  claim result.game == Game(dish) and result.cleared.is_empty()
 
-  Sitting { game: Game(dish), history: undo.History<Game>.new() }
+  Sitting { game: Game(dish), cleared: [] }
 }
 
-// What Undo would bring back, for the claims below.
+// What Undo would bring back.
 fn Sitting.earlier(self) -> Game? {
-  var history = copy @history, game = copy @game
-  if history.undo(edit game) { game } else { none }
+  if @game.turns() > 0 { @game.before_last_turn() } else { @cleared.last() }
 }
 
 pub fn Sitting.can_undo(self) -> Bool {
   claim result == (@earlier() is not none)
 
-  @history.can_undo()
+  @game.turns() > 0 or not @cleared.is_empty()
 }
 
 pub fn Sitting.order(edit self, dish: Dish) {
@@ -39,21 +38,30 @@ pub fn Sitting.order(edit self, dish: Dish) {
 
 pub fn Sitting.play(edit self, twist: Twist) {
   require twist.ring < @game.plate.ring_count()
-  claim @game.dish == old @game.dish
+  claim @game.dish == old @game.dish and @cleared == old @cleared
   claim if after_turn(old @game.plate, twist) is none {
     identical(self, old self)
   } else {
     @game.twists == old @game.twists + [twist] and @earlier() == old @game
   }
 
-  before = copy @game
-  if @game.play(twist) { @history.record(before) }
+  _ = @game.play(twist)
 }
 
 pub fn Sitting.take_back(edit self) {
   claim @game == ((old self).earlier() else old @game)
+  claim @game.dish == old @game.dish
 
-  @history.undo(edit @game)
+  // Turns are taken back one at a time, however many there are.
+  claim if old @game.turns() > 0 {
+    @game.twists == old @game.twists[..old @game.turns() - 1] and @cleared == old @cleared
+  }
+
+  if @game.turns() > 0 {
+    @game = @game.before_last_turn()
+  } else if @cleared.pop() is some(game) {
+    @game = game
+  }
 }
 
 // Undo takes this back too, since a key for it is easily pressed by mistake.
@@ -61,6 +69,6 @@ pub fn Sitting.start_over(edit self) {
   claim @game == Game(old @game.dish)
   claim @earlier() == if old @game.turns() > 0 { some(old @game) } else { (old self).earlier() }
 
-  if @game.turns() > 0 { @history.record(@game) }
+  if @game.turns() > 0 { @cleared.push(@game) }
   @game = Game(@game.dish)
 }

@@ -35,3 +35,15 @@ test "Undo goes back through every earlier plate, each with its count" (
     expect sitting.game.dish == dish and sitting.can_undo() == (model.size > 1)
   }
 }
+
+test "Undo goes back to the start of a game of over a thousand turns" {
+  set_time_limit(120s)
+  var sitting = Sitting(dishes[0])
+  for turn in 0..1002 {
+    sitting.play(Twist { ring: 1, notches: if turn % 2 == 0 { 1 } else { 7 } })
+  }
+
+  expect sitting.game.turns() == 1002
+  for _ in 0..1002 { sitting.take_back() }
+  expect sitting.game == Game(dishes[0]) and not sitting.can_undo()
+}
