@@ -1,4 +1,5 @@
 // The plate: rings of tiles, cut into slices, with a seat at the end of each slice.
+import json { Json }
 import ./tile { Diner, Tile }
 
 pub const slice_count = 8
@@ -9,6 +10,7 @@ pub type Slice = Int where 0 <= it < slice_count
 // A turn twists one ring clockwise, by any number of notches short of a full circle.
 pub type Notches = Int where 1 <= it < slice_count
 pub data Twist { ring: Size, notches: Notches }
+Twist is Json
 
 // The same twist in as few notches as it can be made, where a negative number is counterclockwise.
 pub fn Twist.shorter_way(self) -> Int {
