@@ -2,6 +2,7 @@ import icons { Icon }
 import widgets/shortcuts
 import ./play/commands
 import ./play/hands
+import ./play/kept
 import ./play/scores
 import ./play/session
 import ./play/show
@@ -13,7 +14,7 @@ import ./views/order_card { OrderCard }
 import ./views/plate_canvas { PlateCanvas }
 
 // Nothing else on the page can write over a saved score.
-claim never uses Storage.set except [scores.record, scores.remember, sounds.toggle]
+claim never uses Storage.set except [scores.record, scores.remember, kept.save, sounds.toggle]
 
 type Popup = menu | help
 

@@ -33,6 +33,8 @@ test "a chef who gives up says so unasked, after the news, and in answer to Hint
 
   tab.click("Hint")
   expect news(tab) == cannot_tell
+  tab.reload()
+  expect comes_to_say(tab, cannot_tell)
   tab.click("Undo")
   expect news(tab).starts_with("The whole table")
 }

@@ -10,10 +10,21 @@ import ./rules/turn { after_turn }
 with test_tabs
 
 // The last of `games` is on the table, and each has its plate and its count of turns.
-type Model { dish: Dish, games: List<(Plate, Int)>, bests: Map<Text, Int> }
+type Model {
+  dish: Dish,
+  games: List<(Plate, Int)>,
+  bests: Map<Text, Int> = Map(),
+  // Each dish's game as it was left, from its start.
+  kept: Map<Text, List<(Plate, Int)>> = Map(),
+}
 
-fn Model.serving(dish: Dish, bests: Map<Text, Int>) -> Model {
-  Model { dish: copy dish, games: [(copy dish.puzzle.plate, 0)], bests: copy bests }
+// Leaves the table, and sits down to this dish.
+fn Model.serve(edit self, dish: Dish) {
+  (plate, count) = @game()
+  since_restart = @games[@games.size - 1 - count..]
+  @kept[@dish.name] = if plate.is_everyone_fed() { since_restart[..1] } else { since_restart }
+  @dish = dish
+  @games = @kept.get(dish.name) else [(dish.puzzle.plate, 0)]
 }
 
 fn Model.game(self) -> (Plate, Int) { @games[@games.size - 1] }
@@ -50,15 +61,15 @@ test "the card agrees with a plain model, through twists, Undo, Restart, the men
   var rng = random.new(each(1, 2))
   tab = sit_down()
   tab.set_reduced_motion(true)
-  var model = Model.serving(dishes[0], Map())
-  for step in 1..=45 {
+  var model = Model { dish: dishes[0], games: [(dishes[0].puzzle.plate, 0)] }
+  for step in 1..=50 {
     (plate, count) = model.game()
     roll = rng.below(10)
-    if step % 15 == 0 {
-      model = Model.serving(dishes[if model.dish == dishes[0] { 2 } else { 0 }], model.bests)
+    if step % 9 == 0 {
+      model.serve(dishes[if model.dish == dishes[0] { 2 } else { 0 }])
       order(tab, model.dish.name)
-    } else if step % 22 == 0 {
-      model = Model.serving(model.dish, model.bests)
+    } else if step % 11 == 0 {
+      model.serve(copy model.dish)
       tab.reload()
     } else if roll == 0 {
       if count > 0 { model.games.push((model.dish.puzzle.plate, 0)) }

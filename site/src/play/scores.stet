@@ -1,4 +1,4 @@
-// What the browser remembers between visits.
+// The best scores and the last dish, which the browser remembers between visits.
 import json { Json }
 import storage
 import ../rules/best { best_of, keep_best }

@@ -1,6 +1,5 @@
 // The game on the table, with what Undo brings back.
 import ./game { Game }
-import ./menu { Dish }
 import ./plate { Twist }
 import ./turn { after_turn }
 
@@ -8,10 +7,10 @@ import ./turn { after_turn }
 pub type Sitting { pub readonly game: Game, cleared: List<Game> }
   claim every earlier in @cleared { earlier.dish == @game.dish }
 
-pub fn Sitting.new(dish: Dish) -> Sitting {
-  claim result.game == Game(dish) and result.cleared.is_empty()
+pub fn Sitting.new(take game: Game) -> Sitting {
+  claim result.game == game and result.cleared.is_empty()
 
-  Sitting { game: Game(dish), cleared: [] }
+  Sitting { game, cleared: [] }
 }
 
 // What Undo would bring back.
@@ -25,15 +24,15 @@ pub fn Sitting.can_undo(self) -> Bool {
   @game.turns() > 0 or not @cleared.is_empty()
 }
 
-pub fn Sitting.order(edit self, dish: Dish) {
-  // A game in play is given up only for another dish.
-  claim if dish == old @game.dish and not old @game.plate.is_everyone_fed() {
+pub fn Sitting.order(edit self, take next: Game) {
+  // A game in play is given up only for another dish, and no Restart from before can be undone.
+  claim if next.dish == old @game.dish and not old @game.plate.is_everyone_fed() {
     identical(self, old self)
   } else {
-    @game == Game(dish) and @earlier() is none
+    @game == next and @cleared.is_empty() and @can_undo() == (next.turns() > 0)
   }
 
-  if dish != @game.dish or @game.plate.is_everyone_fed() { self = Sitting(dish) }
+  if next.dish != @game.dish or @game.plate.is_everyone_fed() { self = Sitting(next) }
 }
 
 pub fn Sitting.play(edit self, twist: Twist) {

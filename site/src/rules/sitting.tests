@@ -8,7 +8,7 @@ test "Undo goes back through every earlier plate, each with its count" (
   actions: List<Action>,
 ) {
   dish = dishes[Int(choice) % dishes.size]
-  var sitting = Sitting(dish)
+  var sitting = Sitting(Game(dish))
   var model: List<(Plate, Int)> = [(dish.puzzle.plate, 0)]
   for action in actions + List.filled(actions.size, Action.undo) {
     (plate, turns) = copy model[model.size - 1]
@@ -38,7 +38,7 @@ test "Undo goes back through every earlier plate, each with its count" (
 
 test "Undo goes back to the start of a game of over a thousand turns" {
   set_time_limit(120s)
-  var sitting = Sitting(dishes[0])
+  var sitting = Sitting(Game(dishes[0]))
   for turn in 0..1002 {
     sitting.play(Twist { ring: 1, notches: if turn % 2 == 0 { 1 } else { 7 } })
   }
