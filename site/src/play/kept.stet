@@ -1,29 +1,18 @@
 // The half-played games that the browser keeps. Each dish has a key of its own, so neither damage
 // nor another tab's save can cost a different dish its game or its score.
-import storage
 import ../rules/game { Game }
 import ../rules/keeping { read_game, write_game }
 import ../rules/menu { Dish }
 
-const prefix = "noodles-game/"
+// The games that storage had no room for, by their keys. They last until the page is closed.
+var unsaved = Map<Text, Text>()
 
-fn key_of(dish: Dish) -> Text { "{prefix}{dish.name}" }
-
-var saves = read_saves()
-live other_tabs = storage.watch(prefix, on.outside_change: @saves = read_saves())
-
-fn read_saves() -> Map<Text, Text> {
-  var found = Map<Text, Text>()
-  for key in Storage.keys(:local) {
-    if key.starts_with(prefix) and Storage.get(:local, key) is some(text) { found[key] = text }
-  }
-
-  found
-}
+pub fn key_of(dish: Dish) -> Text { "noodles-game/{dish.name}" }
 
 // The dish's kept game, or else a fresh one.
 pub fn game_of(dish: Dish) -> Game {
-  text = @saves.get(key_of(dish)) else return Game(dish)
+  key = key_of(dish)
+  text = Storage.get(:local, key) else @unsaved.get(key) else return Game(dish)
   read_game(dish, text) else Game(dish)
 }
 
@@ -31,10 +20,11 @@ pub fn save(game: Game) {
   // Saving a game can't touch the scores, or another dish's game.
   claim before Storage.set(_, written, _) { written == "noodles-game/{game.dish.name}" }
 
-  key = key_of(game.dish)
-  text = write_game(game)
-  if text is some(kept) { @saves[key] = kept } else { _ = @saves.swap_remove(key) }
+  (key, text) = (key_of(game.dish), write_game(game))
+  _ = @unsaved.swap_remove(key)
+  if Storage.set(:local, key, text) { return }
 
-  // If storage is full, an older save has to go, or it would come back as the game that was left.
-  if not Storage.set(:local, key, text) { _ = Storage.set(:local, key, none) }
+  // An older save has to go, or it would come back in place of the game that was left.
+  _ = Storage.set(:local, key, none)
+  @unsaved[key] = text else return
 }

@@ -1,0 +1,78 @@
+// Kept games when storage is full, or is shared with another tab.
+import test_tabs
+import ./player { best, inner, order, outer, party, press_all, sit_down, turns, twist }
+
+with test_tabs
+
+test "the later save of a dish wins, and neither tab changes the other's plate" {
+  set_time_limit(120s)
+  (one, other) = (sit_down(), sit_down())
+  twist(one, outer, 3.0)
+  expect turns(other) == "0"
+  twist(other, outer, 1.0)
+  twist(other, outer, -1.0)
+  expect turns(one) == "1" and party(one)[1] == "Basil is fed"
+
+  order(one, "Bella Notte")
+  twist(one, inner, 1.0)
+  twist(other, outer, 1.0)
+  order(one, "Table for Two")
+  expect turns(one) == "3" and party(one)[1] == "Basil is hungry"
+  order(other, "Bella Notte")
+  expect turns(other) == "1" and party(other)[1] == "Basil is fed"
+}
+
+test "a move that changes nothing leaves another tab's game alone" {
+  set_time_limit(120s)
+  (idle, busy) = (sit_down(), sit_down())
+  order(idle, "Bella Notte")
+  order(busy, "Bella Notte")
+  twist(busy, inner, 1.0)
+
+  // This twist is refused.
+  twist(idle, outer, 4.0)
+  press_all(idle, "z r")
+  order(idle, "Bella Notte")
+  expect turns(idle) == "0"
+  order(idle, "Table for Two")
+  order(idle, "Bella Notte")
+  expect turns(idle) == "1"
+}
+
+test "a tab that slept through another's save still brings back the later game" {
+  tab = sit_down()
+  tab.store(
+    :local,
+    "noodles-game/Bella Notte",
+    `{"twists":[{"ring":0,"notches":1}]}`,
+    is_heard: false,
+  )
+  order(tab, "Bella Notte")
+  expect turns(tab) == "1" and party(tab)[1] == "Basil is fed"
+}
+
+test "when storage is full, play goes on, and an older save doesn't come back" {
+  set_time_limit(120s)
+  tab = sit_down()
+  twist(tab, outer, 3.0)
+  tab.set_storage_full(true)
+  twist(tab, inner, 1.0)
+  order(tab, "Bella Notte")
+  order(tab, "Table for Two")
+  expect turns(tab) == "2"
+  tab.reload()
+  expect turns(tab) == "0"
+
+  twist(tab, outer, 3.0)
+  twist(tab, inner, 4.0)
+  expect party(tab) == ["Alba is fed", "Basil is fed"] and best(tab) == "2"
+  order(tab, "Table for Two")
+  expect turns(tab) == "0"
+
+  // Once there's room again, the next turn saves the whole game.
+  twist(tab, outer, 3.0)
+  tab.set_storage_full(false)
+  twist(tab, inner, 1.0)
+  tab.reload()
+  expect turns(tab) == "2" and party(tab)[1] == "Basil is fed"
+}
