@@ -1,6 +1,6 @@
 import test_tabs { BrowserTab, becomes_true, css, open_blank_tab, wait }
 import ./player {
-  best, canvas, color, follow_hint, hold, inner, news, order, outer, party, point_at, press_all,
+  best, canvas, color, follow_hint, hold, inner, news, order, order_special, outer, party, point_at, press_all,
   sit_down, spot, turns, twist,
 }
 
@@ -320,13 +320,6 @@ test "the player is told when a slurp has left someone with no way to eat" {
   expect news(tab).starts_with("A slide can finish")
   twist(tab, outer, -3.0)
   expect party(tab) == ["Alba is fed", "Basil is fed"] and news(tab).contains("and the slide fed")
-}
-
-fn order_special(tab: BrowserTab) -> Text {
-  tab.click("Menu")
-  expect becomes_true(60s, () => tab.count(css(".special .dish")) == 1)
-  tab.click(css(".special .dish"))
-  tab.texts(css(".order h2"))[0]
 }
 
 test "the special follows the player's own date, and the hints finish it in par" {

@@ -1,6 +1,8 @@
 // Half-played games are kept through reloads, and while another dish is on the table.
 import test_tabs { BrowserTab, becomes_true, css, wait }
-import ./player { best, color, inner, news, order, outer, party, press_all, sit_down, turns, twist }
+import ./player {
+  best, color, inner, marks, news, order, order_special, outer, party, press_all, sit_down, turns, twist,
+}
 
 with test_tabs
 
@@ -31,6 +33,7 @@ test "each dish keeps its own game, and Undo goes back through its turns" {
   order(tab, "Bella Notte")
   twist(tab, inner, 1.0)
   expect party(tab) == ["Alba is hungry", "Basil is fed"]
+  expect marks(tab) == ["Meet Me Halfway: 2 turns in", "Bella Notte: 1 turn in"]
 
   order(tab, "Meet Me Halfway")
   expect turns(tab) == "2" and party(tab) == ["Alba is fed", "Basil is hungry"]
@@ -43,7 +46,7 @@ test "each dish keeps its own game, and Undo goes back through its turns" {
   order(tab, "Bella Notte")
   expect turns(tab) == "1"
   twist(tab, outer, 3.0)
-  expect turns(tab) == "2" and best(tab) == "2"
+  expect turns(tab) == "2" and best(tab) == "2" and marks(tab).is_empty()
 }
 
 test "a Restart leaves nothing kept, unless it's undone" {
@@ -52,7 +55,7 @@ test "a Restart leaves nothing kept, unless it's undone" {
   twist(tab, outer, 3.0)
   tab.click("Restart")
   tab.reload()
-  expect turns(tab) == "0" and tab.is_disabled("Undo")
+  expect turns(tab) == "0" and tab.is_disabled("Undo") and marks(tab).is_empty()
 
   twist(tab, outer, 3.0)
   tab.click("Restart")
@@ -90,4 +93,29 @@ test "the chef warns of a dead end in a game that's brought back" {
   expect becomes_true(4s, () => news(tab) == dead_end)
   tab.reload()
   expect becomes_true(4s, () => news(tab) == dead_end)
+}
+
+test "a special keeps its game, which a screen reader is told of, and the next day's starts fresh" {
+  set_time_limit(180s)
+  tab = sit_down()
+  tab.set_reduced_motion(true)
+  expect order_special(tab) == "1 Mar 2027 Special"
+  press_all(tab, "down down down right enter")
+  tab.reload()
+  expect tab.texts(css(".order h2")) == ["Table for Two"] and turns(tab) == "0"
+  tab.click("Menu")
+  expect becomes_true(60s, () => tab.count(css(".special .dish")) == 1)
+  expect tab.name_of(css(".special .dish")) == "1 Mar 2027 Special 0 of 3 stars 1 turn in"
+  tab.click(css(".special .dish"))
+  expect turns(tab) == "1"
+
+  // That twist was the first of the recipe's five, so this is the plate that it left.
+  tab.click("Hint")
+  expect news(tab).ends_with("You can finish in 4 more turns.")
+
+  tab.close()
+  wait(24h)
+  tomorrow = sit_down()
+  expect order_special(tomorrow) == "2 Mar 2027 Special"
+  expect turns(tomorrow) == "0" and marks(tomorrow).is_empty()
 }

@@ -1,5 +1,5 @@
 // A player's hands and eyes, for the page tests. The sums here are done apart from the page's own.
-import test_tabs { BrowserTab, TestColor, css, open_blank_tab, wait }
+import test_tabs { BrowserTab, TestColor, becomes_true, css, open_blank_tab, wait }
 
 pub const canvas = "#plate"
 
@@ -50,7 +50,23 @@ pub fn color(tab: BrowserTab, notches: F64, radius: F64) -> Text {
 
 pub fn order(tab: BrowserTab, dish: Str) {
   tab.click("Menu")
-  tab.click(css(".dish", text: dish))
+  tab.click(css(".dish .name", text: dish))
+}
+
+pub fn order_special(tab: BrowserTab) -> Text {
+  tab.click("Menu")
+  expect becomes_true(60s, () => tab.count(css(".special .dish")) == 1)
+  tab.click(css(".special .dish"))
+  tab.texts(css(".order h2"))[0]
+}
+
+// Each dish that the menu marks, with its mark.
+pub fn marks(tab: BrowserTab) -> List<Text> {
+  tab.click("Menu")
+  found =
+    tab.texts(css(".dish:has(.kept) :is(.name, .kept)")).chunks(2).map(pair => pair.join(": "))
+  tab.click("Close")
+  found
 }
 
 pub fn best(tab: BrowserTab) -> Text { tab.texts(css("#best")).join("") }

@@ -1,8 +1,46 @@
-// Kept games when storage is full, or is shared with another tab.
-import test_tabs
-import ./player { best, inner, order, outer, party, press_all, sit_down, turns, twist }
+// Kept games when storage is damaged, full or shared with another tab.
+import test_tabs { css }
+import ./player { best, inner, marks, order, outer, party, press_all, sit_down, turns, twist }
 
 with test_tabs
+
+test "a damaged game is ignored whole, and costs no other dish anything" {
+  set_time_limit(180s)
+  tab = sit_down()
+  twist(tab, outer, 3.0)
+  twist(tab, inner, 4.0)
+  tab.click("Undo")
+  order(tab, "Bella Notte")
+
+  // The first of these is sound, which shows that the rest are put where the page looks.
+  tab.store(:local, "noodles-game/Bella Notte", `{"twists":[{"ring":0,"notches":1}]}`)
+  tab.reload()
+  expect turns(tab) == "1"
+  for damaged in [
+    `{"twists":[{"ring":1,"notches":4}]}`,
+    `{"twists":[{"ring":2,"notches":1}]}`,
+    `{"twists":[{"ring":0,"notches":1},{"ring":1,"notches":3}]}`,
+    "nonsense",
+  ] {
+    tab.store(:local, "noodles-game/Bella Notte", damaged)
+    tab.reload()
+    expect tab.texts(css(".order h2")) == ["Bella Notte"] and turns(tab) == "0" and best(tab) == "–"
+    expect marks(tab) == ["Table for Two: 1 turn in"]
+    order(tab, "Table for Two")
+    expect turns(tab) == "1" and best(tab) == "2"
+    order(tab, "Bella Notte")
+    expect turns(tab) == "0"
+  }
+}
+
+test "an open menu's marks follow another tab's saves" {
+  (reader, player) = (sit_down(), sit_down())
+  reader.click("Menu")
+  twist(player, outer, 3.0)
+  expect reader.texts(css(".kept")) == ["1 turn in"] and turns(reader) == "0"
+  player.click("Restart")
+  expect reader.count(css(".kept")) == 0
+}
 
 test "the later save of a dish wins, and neither tab changes the other's plate" {
   set_time_limit(120s)

@@ -1,7 +1,9 @@
-// A dish on the menu, with a small picture of its plate and the stars that it has earned.
+// A dish on the menu, with a small picture of its plate, its stars, and a mark if it's half played.
 import browser
+import storage
 import ../picture/painter { paint }
 import ../picture/scene { Scene }
+import ../play/kept
 import ../play/scores
 import ../play/session
 import ../rules/menu { Dish }
@@ -13,6 +15,9 @@ fn paint_thumbnail(canvas: HTMLCanvasElement, dish: Dish) {
 }
 
 pub view DishButton(dish: Dish, on.choose) {
+  var turns = kept.game_of(dish).turns()
+  live other_tabs = storage.watch(kept.key_of(dish), on.outside_change: @turns = kept.game_of(dish).turns())
+
   is_current = dish.name == session.dish.name
 
   <button
@@ -29,5 +34,6 @@ pub view DishButton(dish: Dish, on.choose) {
     ></canvas>
     <span class="name">{dish.name}</span>
     <Stars count={scores.stars_for(dish)}/>
+    if @turns > 0 { <span class="kept">"{@turns.with_noun("turn", "turns")} in"</span> }
   </button>
 }

@@ -30,7 +30,7 @@ pub view Special(on.choose: Dish) {
 
   <div class="special">
     if @special is some(dish) {
-      <DishButton dish={dish} on.choose={on.choose(dish)}/>
+      <DishButton key={dish.name} dish={dish} on.choose={on.choose(dish)}/>
     } else {
       <p class="cooking">"On the stove…"</p>
     }
