@@ -50,6 +50,8 @@ test "the later save of a dish wins, and neither tab changes the other's plate" 
   twist(other, outer, 1.0)
   twist(other, outer, -1.0)
   expect turns(one) == "1" and party(one)[1] == "Basil is fed"
+  order(one, "Table for Two")
+  expect turns(one) == "1"
 
   order(one, "Bella Notte")
   twist(one, inner, 1.0)
@@ -70,9 +72,9 @@ test "a move that changes nothing leaves another tab's game alone" {
   // This twist is refused.
   twist(idle, outer, 4.0)
   press_all(idle, "z r")
-  order(idle, "Bella Notte")
   expect turns(idle) == "0"
-  order(idle, "Table for Two")
+
+  // This plate is untouched, so choosing its dish brings back the game that the menu marks.
   order(idle, "Bella Notte")
   expect turns(idle) == "1"
 }

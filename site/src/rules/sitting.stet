@@ -25,14 +25,19 @@ pub fn Sitting.can_undo(self) -> Bool {
 }
 
 pub fn Sitting.order(edit self, take next: Game) {
+  spec is_in_play = (old self).can_undo() and not old @game.plate.is_everyone_fed()
+
   // A game in play is given up only for another dish, and no Restart from before can be undone.
-  claim if next.dish == old @game.dish and not old @game.plate.is_everyone_fed() {
+  claim if is_in_play and next.dish == old @game.dish {
     identical(self, old self)
   } else {
     @game == next and @cleared.is_empty() and @can_undo() == (next.turns() > 0)
   }
 
-  if next.dish != @game.dish or @game.plate.is_everyone_fed() { self = Sitting(next) }
+  // An untouched plate has nothing to lose, so it makes way for a game that another tab has kept.
+  if next.dish != @game.dish or @game.plate.is_everyone_fed() or not @can_undo() {
+    self = Sitting(next)
+  }
 }
 
 pub fn Sitting.play(edit self, twist: Twist) {
