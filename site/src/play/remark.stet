@@ -14,6 +14,9 @@ pub fn remark_on(game: Game, verdict: Verdict?, news: Str, is_asked: Bool) -> Te
     verdict is some(:found(_))
   }
 
+  // A chef who gives up still tells the news, and doesn't pass the plate off as a dead end.
+  claim if verdict == Verdict.gave_up { result.starts_with(news) and result.ends_with(cannot_tell) }
+
   // Asking the chef clears the news, so any that's here is newer than the question.
   match verdict {
     some(:impossible) => dead_end
