@@ -1,7 +1,7 @@
 import test_tabs { BrowserTab, becomes_true, css, open_blank_tab, wait }
 import ./player {
-  best, canvas, color, follow_hint, hold, inner, news, order, order_special, outer, party, point_at, press_all,
-  sit_down, spot, turns, twist,
+  best, canvas, color, follow_hint, hold, inner, news, order, order_special, outer, party, point_at,
+  press_all, sit_down, spot, turns, twist,
 }
 
 with test_tabs

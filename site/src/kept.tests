@@ -1,7 +1,8 @@
 // Half-played games are kept through reloads, and while another dish is on the table.
 import test_tabs { BrowserTab, becomes_true, css, wait }
 import ./player {
-  best, color, inner, marks, news, order, order_special, outer, party, press_all, sit_down, turns, twist,
+  best, color, inner, marks, news, order, order_special, outer, party, press_all, sit_down, turns,
+  twist,
 }
 
 with test_tabs

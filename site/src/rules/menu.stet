@@ -2,7 +2,7 @@
 import ./notation { read_plate, read_twist }
 import ./puzzle { Puzzle }
 
-// A player's best score is saved under the dish's name.
+// A player's best score and half-played game are saved under the dish's name.
 pub data Dish { key name: Text, note: Text, puzzle: Puzzle }
 pub data Course { key name: Text, dishes: List<Dish> }
 

@@ -4,7 +4,7 @@ import ./kitchen { Cook }
 
 const months = "Jan Feb Mar Apr May Jun Jul Aug Sep Oct Nov Dec"
 
-// A best score is saved under this name, so a date has to keep both its name and its plate.
+// Scores and games are saved under this name, so a date has to keep both its name and its plate.
 pub fn special_name(date: time.Date) -> Text {
   "{date.day} {months.words().list()[date.month - 1]} {date.year} Special"
 }

@@ -16,7 +16,8 @@ fn paint_thumbnail(canvas: HTMLCanvasElement, dish: Dish) {
 
 pub view DishButton(dish: Dish, on.choose) {
   var turns = kept.game_of(dish).turns()
-  live other_tabs = storage.watch(kept.key_of(dish), on.outside_change: @turns = kept.game_of(dish).turns())
+  live other_tabs =
+    storage.watch(kept.key_of(dish), on.outside_change: @turns = kept.game_of(dish).turns())
 
   is_current = dish.name == session.dish.name
 
@@ -34,6 +35,8 @@ pub view DishButton(dish: Dish, on.choose) {
     ></canvas>
     <span class="name">{dish.name}</span>
     <Stars count={scores.stars_for(dish)}/>
-    if @turns > 0 { <span class="kept">"{@turns.with_noun("turn", "turns")} in"</span> }
+    if @turns > 0 {
+      <span class="kept">"{@turns.with_noun("turn", "turns")} in"</span>
+    }
   </button>
 }
