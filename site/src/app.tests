@@ -1,4 +1,4 @@
-import test_tabs { BrowserTab, becomes_true, css, open_blank_tab, wait }
+import test_tabs { BrowserTab, TestColor, becomes_true, css, open_blank_tab, wait }
 import ./player {
   best, canvas, color, follow_hint, hold, inner, news, order, order_special, outer, party, point_at,
   press_all, sit_down, spot, turns, twist,
@@ -94,6 +94,26 @@ test "flags have their diners' colors, gaps turn with their ring, and a fork rea
   point_at(tab, 3.0, outer)
   point_at(tab, 5.0, outer)
   expect color(tab, 5.0, 300.0) == "#d9e0e6"
+}
+
+test "on a phone, a flag's letter on four rings is over 8 pixels tall" {
+  set_time_limit(120s)
+  tab = sit_down()
+  tab.set_reduced_motion(true)
+  tab.resize(390, 680, pixel_ratio: 3.0)
+  order(tab, "The Last Noodle")
+  wait(200ms)
+
+  // This goes down through the B on Basil's flag, a third of a pixel at a time.
+  (x, y) = spot(tab, 5.0, 185.0)
+  is_green = List.filled_by(60, i => {
+    tab.color_at(css(canvas), x + 1.0, y - 11.0 + F64(i) / 3.0)
+      == TestColor { r: 143, g: 224, b: 90, a: 255 }
+  })
+
+  flag = is_green[(is_green.find(true) else 0)..(is_green.find_last_where(it => it) else 0)]
+  letter_height = (flag.find_last_where(it => not it) else 0) - (flag.find(false) else 0)
+  expect letter_height > 3 * 8
 }
 
 test "a ring can be taken hold of in the middle of a slurp" {

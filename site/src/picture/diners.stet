@@ -116,8 +116,8 @@ fn draw_mouthful(pen: Pen, layout: Layout, sitter: Sitter, progress: F64) {
   length = length_of(whole) * (1.0 - progress * progress)
   line = start_of(whole, length)
   draw_noodles(pen, [Length { line, holder: sitter.diner }], layout.noodle_width())
-  radius = layout.meatball_radius() * min(0.3 + length / 120.0, 1.0)
-  draw_meatball(pen, line[line.size - 1], radius, sitter.diner)
+  size = min(0.3 + length / 120.0, 1.0)
+  draw_meatball(pen, line[line.size - 1], layout.meatball_radius(), sitter.diner, size: size)
 }
 
 fn draw_romance(pen: Pen, scene: Scene, sitter: Sitter) {

@@ -60,9 +60,14 @@ fn draw_crossing(pen: Pen, length: Length, width: F64) {
   stroke_line(pen, middle, width, color_of_length(length))
 }
 
-// The flag has an initial as well as a color, for those who can't tell the colors apart.
-pub fn draw_meatball(pen: Pen, at: Point, radius: F64, diner: Diner) {
-  draw_at(pen, at, radius / 30.0, () => {
+// On a phone 390 pixels wide, this comes to 12 of them.
+const letter_size = 32
+
+// The flag has an initial as well as a color, for those who can't tell the colors apart. `size` is
+// less than 1 while the meatball is being swallowed.
+pub fn draw_meatball(pen: Pen, at: Point, radius: F64, diner: Diner, size: F64 = 1.0) {
+  scale = radius / 30.0
+  draw_at(pen, at, scale * size, () => {
     fill_circle(pen, 1.0, 4.0, 31.0, "rgb(0 0 0 / 0.28)")
     fill_circle(pen, 0.0, 0.0, 30.0, "#74401f")
     outline(pen, 3.0, ink)
@@ -71,18 +76,21 @@ pub fn draw_meatball(pen: Pen, at: Point, radius: F64, diner: Diner) {
       fill_oval(pen, x, y, 3.4, 2.3, "#542a13", tilt: x)
     }
 
-    draw_flag(pen, diner)
+    // On a small meatball the letter keeps its size, and the flag stays just big enough for it. It
+    // also moves toward the middle, so as not to hide which way the noodle points.
+    pen.rotate(0.1)
+    middle = Point { x: 5.3 * scale, y: -9.0 * scale }
+    draw_at(pen, middle, max(1.1 / scale, 1.0), () => draw_flag(pen, diner))
+    draw_at(pen, middle, 1.0 / scale, () => write(pen, initial(diner), 0.0, 11.6, letter_size))
   })
 }
 
 fn draw_flag(pen: Pen, diner: Diner) {
-  pen.rotate(0.1)
-  stroke_line(pen, [Point { x: -13.0, y: 13.0 }, Point { x: -13.0, y: -28.0 }], 6.5, ink)
+  stroke_line(pen, [Point { x: -19.5, y: 24.0 }, Point { x: -19.5, y: -17.0 }], 6.5, ink)
   outline(pen, 3.0, "#f3dfb8")
   pen.begin_path()
-  pen.round_rect(-11, -26, 35, 30, 5)
+  pen.round_rect(-17.5, -15, 35, 30, 5)
   pen.fill_style = color_of(diner)
   pen.fill()
   outline(pen, 2.5, ink)
-  write(pen, initial(diner), 6.5, -1.5, 26)
 }
