@@ -7,7 +7,7 @@ import ../rules/menu { Dish }
 // The games that storage had no room for, by their keys. They last until the page is closed.
 var unsaved = Map<Text, Text>()
 
-pub fn key_of(dish: Dish) -> Text { "noodles-game/{dish.name}" }
+pub fn key_of(dish: Dish) -> Text { "noodles-game/{dish.id}" }
 
 // The dish's kept game, or else a fresh one.
 pub fn game_of(dish: Dish) -> Game {
@@ -18,7 +18,7 @@ pub fn game_of(dish: Dish) -> Game {
 
 pub fn save(game: Game) {
   // Saving a game can't touch the scores, or another dish's game.
-  claim before Storage.set(_, written, _) { written == "noodles-game/{game.dish.name}" }
+  claim before Storage.set(_, written, _) { written == "noodles-game/{game.dish.id}" }
 
   (key, text) = (key_of(game.dish), write_game(game))
   _ = @unsaved.swap_remove(key)

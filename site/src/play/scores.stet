@@ -19,10 +19,10 @@ pub fn stars_for(dish: Dish) -> Int { best_for(dish).map(turns => dish.puzzle.st
 pub fn record(game: Game) { @saved.change(it => keep_best(edit it.fewest_turns, game)) }
 
 pub fn last_dish() -> Dish {
-  dishes.first_where(dish => dish.name == @saved.value.last_dish) else dishes[0]
+  dishes.first_where(dish => dish.id == @saved.value.last_dish) else dishes[0]
 }
 
 // A special isn't remembered, since it may be off the menu by the next visit.
 pub fn remember(dish: Dish) {
-  if dishes.has(dish) { @saved.change(it => it.last_dish = copy dish.name) }
+  if dishes.has(dish) { @saved.change(it => it.last_dish = copy dish.id) }
 }

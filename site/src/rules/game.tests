@@ -24,7 +24,7 @@ test "a puzzle's recipe has to feed everyone, by allowed twists, with none to sp
 
 test "a twist of any length is one turn, and a refused one is free" {
   puzzle = Puzzle.checked(plate_of(sample), [inner(3), inner(3)]) else panic("no puzzle")
-  dish = Dish { name: "Sample", note: "", puzzle }
+  dish = Dish { id: "Sample", name: "Sample", note: "", puzzle }
   var game = Game(dish)
   expect not game.play(inner(1))
   expect game == Game(dish)

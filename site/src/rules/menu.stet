@@ -2,15 +2,17 @@
 import ./notation { read_plate, read_twist }
 import ./puzzle { Puzzle }
 
-// A player's best score and half-played game are saved under the dish's name.
-pub data Dish { key name: Text, note: Text, puzzle: Puzzle }
+// A player's best score and half-played game are saved under the dish's id. For the twenty dishes
+// here and for a special, that's its name.
+pub data Dish { key id: Text, name: Text, note: Text, puzzle: Puzzle }
 pub data Course { key name: Text, dishes: List<Dish> }
 
 // The menu is worked out when the page is built, so a recipe that doesn't work stops the build.
 fn dish(name: Str, note: Str, recipe: Str, layout: Str) -> Dish {
   plate = read_plate(layout) else panic("{name} is misspelled")
   twists = recipe.words().list().filter_map(word => read_twist(word, plate.ring_count()))
-  Dish { name, note, puzzle: Puzzle.checked(plate, twists) else panic("{name} can't be finished") }
+  puzzle = Puzzle.checked(plate, twists) else panic("{name} can't be finished")
+  Dish { id: name, name, note, puzzle }
 }
 
 const antipasti: List<Dish> = [
@@ -255,5 +257,5 @@ pub const dishes: List<Dish> = courses.flat_map(course => course.dishes)
 
 // This is none after the last dish, and for one that isn't on the menu.
 pub fn dish_after(current: Dish) -> Dish? {
-  dishes.get(1 + try dishes.find_where(other => other.name == current.name))
+  dishes.get(1 + try dishes.find_where(other => other.id == current.id))
 }

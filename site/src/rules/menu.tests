@@ -6,6 +6,14 @@ import ./tile { Diner }
 
 expect dishes.size == 20 and Set.of(dishes.map(dish => dish.name)).size == 20
 
+// Scores and games from before dishes had ids were saved under their names.
+expect dishes.all(dish => dish.id == dish.name)
+
+test "a dish that only shares a name with one on the menu has no dish after it" {
+  expect dish_after(dishes[0]) == dishes[1]
+  expect dish_after(Dish { ..dishes[0], id: "another" }) is none
+}
+
 test "every recipe wins its game, and no shorter way exists" {
   set_time_limit(120s)
   for dish in dishes {

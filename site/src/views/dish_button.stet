@@ -19,7 +19,7 @@ pub view DishButton(dish: Dish, on.choose) {
   live other_tabs =
     storage.watch(kept.key_of(dish), on.outside_change: @turns = kept.game_of(dish).turns())
 
-  is_current = dish.name == session.dish.name
+  is_current = dish.id == session.dish.id
 
   <button
     class="plain dish"

@@ -22,7 +22,7 @@ pub view Special(on.choose: Dish) {
     loop {
       _ = await Window.next_frame()
       if cook.advance(positions_per_frame) is some(puzzle) {
-        @special = Dish { name, note, puzzle }
+        @special = Dish { id: name, name, note, puzzle }
         return
       }
     }
@@ -30,7 +30,7 @@ pub view Special(on.choose: Dish) {
 
   <div class="special">
     if @special is some(dish) {
-      <DishButton key={dish.name} dish={dish} on.choose={on.choose(dish)}/>
+      <DishButton key={dish.id} dish={dish} on.choose={on.choose(dish)}/>
     } else {
       <p class="cooking">"On the stove…"</p>
     }
