@@ -15,7 +15,7 @@ const outer_right = Piece.link(:outer, :right)
 const inner_left = Piece.link(:inner, :left)
 const inner_right = Piece.link(:inner, :right)
 
-const noodle_tiles: List<(Text, Tile)> = [
+pub const noodle_tiles: List<(Text, Tile)> = [
   (".", gap),
   ("│", Tile { under: spoke }),
   ("─", Tile { under: arc }),
