@@ -1,5 +1,6 @@
 import codec
 import sha256
+import ./draft { Draft }
 import ./notation { read_plate }
 import ./plate { Plate }
 
@@ -9,3 +10,20 @@ pub fn plate_of(text: Str) -> Plate {
 
 // Stands for texts that are too long to write out in a test.
 pub fn fingerprint(texts: [Text]) -> Text { codec.hex(sha256.sha256(texts.join("\n"))[..8]) }
+
+
+pub fn draft_of(text: Str) -> Draft {
+  Draft.of(plate_of(text)) else panic("the kitchen couldn't make the test's plate")
+}
+
+pub const solo = """
+  A  .  .  .  .  .  .  .
+  ─  ─  │  ─  ─  ─  ─  ─
+  .  .  .  .  A^ .  .  .
+  """
+
+pub const pair = """
+  A  .  .  .  B  .  .  .
+  ─  ─  │  ─  ─  ─  ─  ─
+  .  A^ .  .  .  .  B^ .
+  """
