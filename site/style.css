@@ -45,8 +45,8 @@ main > header nav button {
 
 main > header nav button:hover { background: rgb(0 0 0 / 0.5) }
 
-button:where(:not(.primary, .ghost, .plain)) { background: #f1e4c3; color: var(--ink) }
-button:where(:not(.primary, .ghost, .plain):enabled):hover { background: #ead6a4 }
+button:where(:not(.primary, .ghost, .plain, [role="menuitem"])) { background: #f1e4c3; color: var(--ink) }
+button:where(:not(.primary, .ghost, .plain, [role="menuitem"]):enabled):hover { background: #ead6a4 }
 
 dialog { padding-top: 0; scroll-padding-top: 4.5rem; background: var(--paper); color: var(--ink) }
 
@@ -67,6 +67,21 @@ h1 small { display: block; color: var(--paper); font-size: 0.42em; font-weight: 
 #plate { display: block; width: 100%; aspect-ratio: 1; touch-action: none; user-select: none }
 #plate.can-grab { cursor: grab }
 #plate.grabbing { cursor: grabbing }
+#plate.draft { cursor: pointer; touch-action: manipulation }
+
+/* The card beside the plate, at the table or in the kitchen. */
+.paper {
+  grid-area: order;
+  display: grid;
+  gap: 0.9rem;
+  padding: 1.4rem;
+  border-radius: 6px;
+  background: var(--paper);
+  color: var(--ink);
+  outline: 1px solid var(--rule);
+  outline-offset: -8px;
+  box-shadow: 0 8px 24px rgb(0 0 0 / 0.35);
+}
 
 /* On a screen that is tall or narrow, the card goes under the plate. */
 @media (max-aspect-ratio: 1 / 1), (max-width: 39.5rem) {
@@ -77,9 +92,16 @@ h1 small { display: block; color: var(--paper); font-size: 0.42em; font-weight: 
   }
 
   main > header { margin: 0 0.75rem }
+  .paper { margin-inline: 0.6rem }
 }
 
 @media (max-aspect-ratio: 1 / 1), (max-width: 39.5rem), (max-height: 38rem) {
   main > header { grid-template-columns: 1fr auto; align-items: center; gap: 0.4rem }
   h1 { font-size: 2.1rem }
+  .paper { padding: 1.1rem }
+}
+
+/* The kitchen's card can be taller than a wide window, and the draft stays in sight beside it. */
+@media (aspect-ratio > 1 / 1) and (width > 39.5rem) {
+  .setting:has(.draft) { position: sticky; top: 0; bottom: 0 }
 }

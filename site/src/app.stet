@@ -3,18 +3,27 @@ import widgets/shortcuts
 import ./play/commands
 import ./play/hands
 import ./play/kept
+import ./play/kitchen
+import ./play/kitchen_keys
 import ./play/scores
 import ./play/session
 import ./play/show
 import ./play/sounds
 import ./views/bill { Bill }
 import ./views/help_dialog { HelpDialog }
+import ./views/kitchen_card { KitchenCard }
 import ./views/menu_dialog { MenuDialog }
 import ./views/order_card { OrderCard }
-import ./views/plate_canvas { PlateCanvas }
+import ./views/plate_canvas { DraftCanvas, PlateCanvas }
 
 // Nothing else on the page can write over a saved score.
-claim never uses Storage.set except [scores.record, scores.remember, kept.save, sounds.toggle]
+claim never uses Storage.set except [
+  scores.record,
+  scores.remember,
+  kept.save,
+  sounds.toggle,
+  kitchen.store,
+]
 
 type Popup = menu | help
 
@@ -26,21 +35,37 @@ fn open(chosen: Popup) {
   @popup = chosen
 }
 
+fn press(event: KeyEvent) {
+  if kitchen.is_open {
+    if @keys.press(event, kitchen_keys.all) is some(chore) { kitchen_keys.run(chore) }
+  } else if @keys.press(event, commands.available) is some(move) {
+    commands.run(move)
+  }
+}
+
 view Page() {
-  <main
-    class="light"
-    on.keydown={if @keys.press(event, commands.available) is some(move) { commands.run(move) }}
-  >
+  <main class="light" on.keydown={press(event)}>
     <Header/>
-    <div class="setting">
-      <PlateCanvas/>
-      if session.is_won and not show.is_playing { <Bill on.menu={open(:menu)}/> }
-    </div>
-    <OrderCard/>
+    if kitchen.is_open {
+      <div class="setting"><DraftCanvas/></div>
+      <KitchenCard/>
+    } else {
+      <div class="setting">
+        <PlateCanvas/>
+        if session.is_won and not show.is_playing { <Bill on.menu={open(:menu)}/> }
+      </div>
+      <OrderCard/>
+    }
     if @popup == Popup.menu {
       <MenuDialog
         on.choose={
+          kitchen.leave()
           session.serve(value)
+          @popup = none
+        }
+        on.cook={
+          show.skip()
+          kitchen.enter()
           @popup = none
         }
         on.close={@popup = none}

@@ -1,7 +1,7 @@
 // The bare plate, and the garnish in its middle.
 import browser
 import ../rules/plate { slice_count }
-import ./colors { china }
+import ./colors { bare, china, groove }
 import ./layout { Layout, hub_radius, noodles_radius, plate_radius, point_at, radians }
 import ./pen { Pen, fill_circle, outline, stroke_circle, stroke_line }
 import ./point { center }
@@ -19,9 +19,9 @@ pub fn draw_plate(pen: Pen, layout: Layout) {
   }
 
   // These grooves show where the rings and slices are once their tiles have gone.
-  fill_circle(pen, 0.0, 0.0, noodles_radius + 4.0, "#efe4cc")
+  fill_circle(pen, 0.0, 0.0, noodles_radius + 4.0, bare)
   for ring in 0..layout.ring_count {
-    stroke_circle(pen, layout.radius(F64(ring) + 0.5), 2.0, "#dccca9")
+    stroke_circle(pen, layout.radius(F64(ring) + 0.5), 2.0, groove)
   }
 
   for slice in 0..slice_count {

@@ -2,6 +2,8 @@ import ../rules/tile { Diner }
 
 pub const ink = "#3b1a12"
 pub const china = "#fdf8ec"
+pub const bare = "#efe4cc"
+pub const groove = "#dccca9"
 pub const lit_sauce = "#e8642c"
 pub const pasta = "#f6d585"
 pub const pasta_edge = "#6e2110"

@@ -1,7 +1,7 @@
 // Where everything is on the table. Angles are in notches, clockwise from the middle of slice 0.
 import math { pi, tau }
 import ../rules/noodle { Noodle }
-import ../rules/plate { Plate, slice_count }
+import ../rules/plate { Plate, Slice, slice_after, slice_count }
 import ../rules/tile { Piece, Side }
 import ./point { Point, blend, center }
 
@@ -24,6 +24,9 @@ pub fn point_at(angle: F64, radius: F64) -> Point {
 
 // Where a tile is. While it's moving, that's between slices or between rings.
 pub data Place { angle: F64, ring: F64 }
+
+// A place for a tile, or with no ring, the seat at the end of the slice.
+pub data Spot { slice: Slice, ring: Size? }
 
 pub data Layout { ring_count: Int }
 
@@ -52,14 +55,26 @@ table middle_of(side: Side) -> Point {
 
 const segments = 14
 
-// The line that a piece is drawn along, from its first side to its second or to its meatball.
-pub fn Layout.line_of(self, place: Place, piece: Piece) -> List<Point> {
+// A piece's line on its unit square, from its first side to its second or to its meatball.
+fn unit_line_of(piece: Piece) -> List<Point> {
   (from, to) = match piece {
     :link(one, other) => (middle_of(one), middle_of(other))
     :meatball(side, _) => (middle_of(side), center)
   }
 
-  List.filled_by(segments + 1, i => @on_tile(place, curve(from, to, F64(i) / F64(segments))))
+  List.filled_by(segments + 1, i => curve(from, to, F64(i) / F64(segments)))
+}
+
+// The line that a piece is drawn along.
+pub fn Layout.line_of(self, place: Place, piece: Piece) -> List<Point> {
+  unit_line_of(piece).map(spot => @on_tile(place, spot))
+}
+
+// The same on a tile that isn't bent. It's `size` across, at the origin, and turned to `angle`.
+pub fn flat_line_of(piece: Piece, angle: F64, size: F64) -> List<Point> {
+  out = point_at(angle, size)
+  unit_line_of(piece)
+    .map(spot => Point { x: spot.y * out.x - spot.x * out.y, y: spot.y * out.y + spot.x * out.x })
 }
 
 // The line of a whole noodle, starting at its fork.
@@ -101,4 +116,10 @@ pub fn Layout.ring_under(self, point: Point) -> Size? {
   radius = point.distance_to(center)
   if not (hub_radius <= radius <= plate_radius) { return none }
   Size.of(min(try ((radius - hub_radius) / @ring_width()).floor().to_int(), @ring_count - 1))
+}
+
+// All of the table beyond the rim counts as the seats.
+pub fn Layout.spot_under(self, point: Point) -> Spot? {
+  if point.distance_to(center) < hub_radius { return none }
+  Spot { slice: slice_after(0, try angle_of(point).round().to_int()), ring: @ring_under(point) }
 }

@@ -1,6 +1,7 @@
 // All that the painter needs to know about one frame.
 import ../rules/plate { Notches, Plate, Twist, slice_count }
 import ../rules/tile { Diner }
+import ./layout { Spot }
 
 pub type Motion =
   | still
@@ -21,6 +22,8 @@ pub data Scene {
   motion: Motion = :still,
   lit_ring: Size? = none,
   arrow: Arrow? = none,
+  // Only the kitchen has one.
+  cursor: Spot? = none,
 }
 
 // How far a movement has got, if it runs from `start` to `end` of a motion, gently at both ends.

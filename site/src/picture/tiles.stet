@@ -5,6 +5,7 @@ import ../rules/plate { Plate, Slice, slice_after, slice_count }
 import ../rules/slurp { slide_distance, slurped }
 import ../rules/tile { Diner, Piece, Side }
 import ./colors { lit_sauce, sauce }
+import ./cursor { draw_cursor }
 import ./food { Length, draw_meatball, draw_noodles, draw_sauce }
 import ./layout { Layout, Place }
 import ./pen { Pen }
@@ -15,6 +16,9 @@ pub fn draw_tiles(pen: Pen, scene: Scene) {
   // Noodles that are being eaten have left their tiles, and are drawn with their diners.
   left = if scene.motion is :slurping(_) | :sliding(_) { slurped(scene.plate) } else { scene.plate }
   draw_sauces(pen, scene, left)
+
+  // The cursor goes under the noodles, so that it hides none of their ends.
+  if scene.cursor is some(cursor) { draw_cursor(pen, scene, cursor) }
   draw_pieces(pen, scene, left)
 }
 

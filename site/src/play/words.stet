@@ -1,9 +1,10 @@
-// What the page says about a turn.
+// What the page says about a turn, or a draft.
+import ../picture/layout { Spot }
 import ../rules/noodle { is_served, is_sharing }
 import ../rules/notation { initial }
 import ../rules/outlook { diners_where, outlook_of }
 import ../rules/plate { Plate, Twist }
-import ../rules/tile { Diner }
+import ../rules/tile { Diner, Piece, Side, Tile }
 import ../rules/turn { is_tangled }
 
 pub fn name_of(diner: Diner) -> Text { initial(diner) + diner.name[1..] }
@@ -53,4 +54,31 @@ pub fn story_of(stages: [Plate]) -> Text {
     stage => listed(diners_where(stage, seat => is_served(stage, seat)))
   )
   if meals.is_empty() { "" } else { "Slurp! That fed {meals.join(", and the slide fed ")}." }
+}
+
+table side_in_words(side: Side) -> Str {
+  :outer => "outward"
+  :right => "clockwise"
+  :inner => "inward"
+  :left  => "counterclockwise"
+}
+
+fn piece_in_words(piece: Piece) -> Text {
+  match piece {
+    :link(one, other) => "noodle joining {side_in_words(one)} to {side_in_words(other)}"
+    :meatball(side, diner) => "{name_of(diner)}'s meatball, pointing {side_in_words(side)}"
+  }
+}
+
+pub fn tile_in_words(tile: Tile) -> Text {
+  words = if tile.is_gap() { "gap" } else { tile.pieces().map(piece_in_words).join(", and ") }
+  words[..1].upper_ascii() + words[1..]
+}
+
+// As in "Slice 3 of the outer ring: Gap".
+pub fn spot_in_words(plate: Plate, spot: Spot) -> Text {
+  number = spot.slice + 1
+  ring = spot.ring else return "Seat {number}: {plate.seats[spot.slice].map(name_of) else "Nobody"}"
+  tile = plate.slices[spot.slice][ring]
+  "Slice {number} of {ring_name(ring, plate.ring_count())}: {tile_in_words(tile)}"
 }

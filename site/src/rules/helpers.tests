@@ -11,7 +11,6 @@ pub fn plate_of(text: Str) -> Plate {
 // Stands for texts that are too long to write out in a test.
 pub fn fingerprint(texts: [Text]) -> Text { codec.hex(sha256.sha256(texts.join("\n"))[..8]) }
 
-
 pub fn draft_of(text: Str) -> Draft {
   Draft.of(plate_of(text)) else panic("the kitchen couldn't make the test's plate")
 }

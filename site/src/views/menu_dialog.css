@@ -9,3 +9,7 @@ h3 {
 }
 
 .dishes { display: grid; grid-template-columns: repeat(auto-fill, minmax(min(7.5rem, 30%), 1fr)); gap: 0.3rem }
+
+.house { display: flex; align-items: end; margin-block: 0.6rem 0.3rem; border-bottom: 1px solid var(--rule) }
+.house h3 { flex: 1; margin: 0; border: 0 }
+.house button { min-height: 2.5rem; margin-bottom: 0.3rem }

@@ -1,16 +1,3 @@
-.order {
-  grid-area: order;
-  display: grid;
-  gap: 0.9rem;
-  padding: 1.4rem;
-  border-radius: 6px;
-  background: var(--paper);
-  color: var(--ink);
-  outline: 1px solid var(--rule);
-  outline-offset: -8px;
-  box-shadow: 0 8px 24px rgb(0 0 0 / 0.35);
-}
-
 h2, p, dl { margin: 0 }
 h2 { font: 700 1.7rem / 1.1 var(--font-heading) }
 
@@ -44,13 +31,9 @@ h2 { font: 700 1.7rem / 1.1 var(--font-heading) }
 .actions { display: flex; gap: 0.4rem }
 .actions button { flex: 1; min-height: 2.75rem; padding-inline: 0.4rem }
 
-@media (max-aspect-ratio: 1 / 1), (max-width: 39.5rem) {
-  .order { margin-inline: 0.6rem }
-}
-
 /* Where room is short, the faces show who's hungry, and the list is left for screen readers. */
 @media (max-aspect-ratio: 1 / 1), (max-width: 39.5rem), (max-height: 38rem) {
-  .order { grid-template-columns: 1fr auto; align-items: center; gap: 0.5rem; padding: 1.1rem }
+  .order { grid-template-columns: 1fr auto; align-items: center; gap: 0.5rem }
   .party { position: absolute; width: 1px; height: 1px; overflow: hidden; clip-path: inset(50%) }
   .news, .actions { grid-column: 1 / -1 }
   h2 { font-size: 1.3rem }

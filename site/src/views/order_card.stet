@@ -11,7 +11,7 @@ import ../rules/notation { initial }
 import ../rules/tile { Diner }
 
 pub view OrderCard() {
-  <section class="order" aria-label="This plate">
+  <section class="order paper" aria-label="This plate">
     <h2>{session.dish.name}</h2>
     <dl class="score">
       <div><dt>"Turns"</dt><dd id="turns">{session.game.turns()}</dd></div>

@@ -6,10 +6,16 @@ import ../play/chef
 import ../play/commands
 import ../play/grip { arrow_for }
 import ../play/hands
+import ../play/kitchen
 import ../play/session
 import ../play/show
 
 fn current_scene() -> Scene {
+  if kitchen.is_open {
+    plate = kitchen.draft.plate
+    return Scene { plate, party: plate.seats, cursor: kitchen.cursor }
+  }
+
   party = session.dish.puzzle.plate.seats
   if show.beat is some(beat) {
     lit_ring = if beat.shows_light { commands.lit_ring } else { none }
@@ -52,5 +58,16 @@ pub view PlateCanvas() {
     on.pointerup={hands.lift(event)}
     on.pointercancel={hands.interrupt(event)}
     on.pointerleave={hands.leave()}
+  ></canvas>
+}
+
+pub view DraftCanvas() {
+  <canvas
+    id="plate"
+    class="draft"
+    role="img"
+    aria-label="Your draft, with {kitchen.draft.plate.ring_count()} rings"
+    on.mount={await keep_painting(element)}
+    on.pointerup={kitchen.point(event)}
   ></canvas>
 }

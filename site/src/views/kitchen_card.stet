@@ -1,0 +1,51 @@
+// The card beside the draft, which takes the place of the order's.
+import icons { Icon }
+import widgets/menus
+import ../play/kitchen
+import ../play/session
+import ../play/words { spot_in_words }
+import ../rules/draft { Draft }
+import ./pantry { Pantry }
+
+fn copy_the_dish() {
+  kitchen.start_afresh(Draft.of(session.dish.puzzle.plate) else panic("any dish can be cooked"))
+}
+
+pub view KitchenCard() {
+  <section class="kitchen paper" aria-label="The kitchen">
+    <div class="top">
+      <h2>"The Kitchen"</h2>
+      <button class="ghost" on.click={kitchen.leave()}>
+        <Icon name={icons.arrow_left}/>"Back to table"
+      </button>
+    </div>
+    <p id="spot" class="sr-only" role="status">
+      {spot_in_words(kitchen.draft.plate, kitchen.cursor)}
+    </p>
+    <Pantry/>
+    <label>
+      "Name"
+      <input
+        placeholder="My plate"
+        autocomplete="off"
+        value={kitchen.typed_name}
+        on.input={kitchen.rename(value)}
+      />
+    </label>
+    <p class="news" role="status">"Choose a place or a seat, and then what goes there."</p>
+    <div class="actions">
+      <button disabled={not kitchen.can_undo} on.click={kitchen.take_back()}>
+        <Icon name={icons.undo_2}/>"Undo"
+      </button>
+      <menus.Menu>
+        view label() { "Start afresh" }
+        for count in 2..=4 {
+          <menus.MenuItem on.click={kitchen.start_afresh(Draft.empty(count))}>
+            "Empty, with {count} rings"
+          </menus.MenuItem>
+        }
+        <menus.MenuItem on.click={copy_the_dish()}>"Copy of {session.dish.name}"</menus.MenuItem>
+      </menus.Menu>
+    </div>
+  </section>
+}

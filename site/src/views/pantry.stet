@@ -1,0 +1,65 @@
+// What can go in the place or the seat that's chosen. A tile is drawn the way up that it would lie.
+import browser
+import ../picture/samples { paint_sitter, paint_tile }
+import ../play/kitchen
+import ../play/words { name_of, tile_in_words }
+import ../rules/draft { ingredients, owner_of }
+import ../rules/tile { Diner, Tile }
+
+const noodles = ingredients.filter(tile => owner_of(tile) is none)
+const meatballs = ingredients.filter(tile => owner_of(tile) is not none)
+
+pub view Pantry() {
+  <div class="pantry" role="group" aria-labelledby="spot">
+    if kitchen.cursor.ring is some(ring) {
+      lying = kitchen.draft.plate.slices[kitchen.cursor.slice][ring]
+      <div class="shelf">
+        for i, tile in noodles key i { <TileButton tile={tile} is_there={tile == lying}/> }
+      </div>
+      <div class="shelf meatballs">
+        for i, tile in meatballs key i { <TileButton tile={tile} is_there={tile == lying}/> }
+      </div>
+    } else {
+      <div class="shelf seats">
+        for diner in Diner.all { <SeatButton diner={diner}/> }
+        <SeatButton diner={none}/>
+      </div>
+    }
+  </div>
+}
+
+view TileButton(tile: Tile, is_there: Bool) {
+  words = tile_in_words(tile)
+
+  <button
+    class="plain"
+    aria-label={words}
+    title={words}
+    aria-pressed={is_there}
+    on.click={kitchen.lay(tile)}
+  >
+    <canvas
+      key={kitchen.cursor.slice}
+      width="120"
+      height="120"
+      aria-hidden="true"
+      on.mount={paint_tile(element, tile, kitchen.cursor.slice)}
+    ></canvas>
+  </button>
+}
+
+view SeatButton(diner: Diner?) {
+  <button
+    class="plain"
+    aria-pressed={kitchen.draft.plate.seats[kitchen.cursor.slice] == diner}
+    on.click={kitchen.seat(diner)}
+  >
+    <canvas
+      width="160"
+      height="160"
+      aria-hidden="true"
+      on.mount={paint_sitter(element, diner)}
+    ></canvas>
+    {diner.map(name_of) else "Nobody"}
+  </button>
+}
