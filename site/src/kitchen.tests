@@ -99,6 +99,18 @@ test "the arrows reach every place and seat, and leave an open menu its own keys
   expect chosen(tab) == "Seat 2: Cleo" and draft(tab)?.starts_with(".  C  .") == true
 }
 
+test "letters lay and turn tiles, and seat diners" {
+  set_time_limit(120s)
+  tab = sit_down()
+  enter_kitchen(tab)
+  press_all(tab, "n right n n right b b b right c backspace up d left n a left c backspace")
+  expect draft(tab) == """
+    .  .  A  D  .  .  .  .
+    │  ─  Bv .  .  .  .  .
+    .  .  .  .  .  .  .  .
+    """
+}
+
 test "on a phone, a finger reaches the smallest place, with the pantry in sight" {
   set_time_limit(120s)
   tab = open_blank_tab()

@@ -35,6 +35,9 @@ pub live cursor = Spot {
   ring: if @depth == 0 { none } else { max(@ring_count - @depth, 0) },
 }
 
+// The tile under the cursor. It's none at a seat.
+pub live lying = @cursor.ring.map(ring => @draft.plate.slices[@slice][ring])
+
 pub fn enter() { @is_open = true }
 
 pub fn leave() { @is_open = false }

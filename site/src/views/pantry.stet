@@ -11,8 +11,7 @@ const meatballs = ingredients.filter(tile => owner_of(tile) is not none)
 
 pub view Pantry() {
   <div class="pantry" role="group" aria-labelledby="spot">
-    if kitchen.cursor.ring is some(ring) {
-      lying = kitchen.draft.plate.slices[kitchen.cursor.slice][ring]
+    if kitchen.lying is some(lying) {
       <div class="shelf">
         for i, tile in noodles key i { <TileButton tile={tile} is_there={tile == lying}/> }
       </div>
