@@ -7,6 +7,7 @@ import ./play/kitchen
 import ./play/kitchen_keys
 import ./play/scores
 import ./play/session
+import ./play/shelf
 import ./play/show
 import ./play/sounds
 import ./views/bill { Bill }
@@ -23,6 +24,7 @@ claim never uses Storage.set except [
   kept.save,
   sounds.toggle,
   kitchen.store,
+  shelf.store,
 ]
 
 type Popup = menu | help

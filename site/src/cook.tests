@@ -1,10 +1,10 @@
 // A cook's hands and eyes, for the page tests.
 import json
-import test_tabs { BrowserTab, css }
+import test_tabs { BrowserTab, becomes_true, css }
 import ./play/words { name_of, tile_in_words }
-import ./player { point_at }
-import ./rules/code { read_code }
-import ./rules/helpers { plate_of }
+import ./player { news, point_at }
+import ./rules/code { code_of, read_code }
+import ./rules/helpers { draft_of, plate_of }
 import ./rules/notation { read_tile, write_plate }
 
 const seats = 470.0
@@ -53,11 +53,48 @@ pub fn cook(tab: BrowserTab, text: Str) {
 // What a screen reader is told of the place or the seat that's chosen.
 pub fn chosen(tab: BrowserTab) -> Text { tab.texts(css("#spot")).join("") }
 
-data Saved { plate: Text }
+data Saved { name: Text, plate: Text }
 Saved is json.Json
 
 // The draft that's in storage, written as in rules/notation.stet.
 pub fn draft(tab: BrowserTab) -> Text? {
   saved = try json.try_decode<Saved>(try tab.stored(:local, "noodles-draft"))
   write_plate((try read_code(saved.plate)).plate)
+}
+
+// Puts a whole draft in the kitchen, as another tab might, which is much quicker than cooking it.
+pub fn set_draft(tab: BrowserTab, text: Str, name: Str = "") {
+  tab.store(:local, "noodles-draft", json.encode(Saved { name, plate: code_of(draft_of(text)) }))
+}
+
+pub const tasting = "The chef is tasting…"
+
+pub fn press_serve(tab: BrowserTab) {
+  tab.click("Serve")
+  expect becomes_true(60s, () => news(tab) != tasting)
+}
+
+pub fn serve(tab: BrowserTab, text: Str, name: Str) {
+  set_draft(tab, text, name: name)
+  enter_kitchen(tab)
+  press_serve(tab)
+}
+
+// The dish on the table, as in "Solo, par 2, 0 turns, best –".
+pub fn card(tab: BrowserTab) -> Text {
+  [name, turns, par, best] = tab.texts(css(".order :is(h2, dd)")) else return "no card"
+  "{name}, par {par}, {turns} turns, best {best}"
+}
+
+// Each plate of Della Casa, with its stars and any mark.
+pub fn della_casa(tab: BrowserTab) -> List<Text> {
+  tab.click("Menu")
+  plates = List.filled_by(
+    tab.count(css(".homemade .dish")),
+    i => tab.name_of(
+      css(".homemade > :nth-child({i + 1}):is(.dish), .homemade > :nth-child({i + 1}) .dish")
+    ),
+  )
+  tab.click("Close")
+  plates
 }

@@ -8,7 +8,7 @@ import ./show
 
 // This many take about 8 ms on a laptop.
 pub const positions_per_frame = 2500
-const max_positions = 400_000
+pub const max_positions = 400_000
 
 // Both of these name the plate that they're about, so that neither can outlive it.
 var asked_about: Plate? = none

@@ -5,9 +5,12 @@ import extra/undo
 import ../picture/layout { Layout, Spot, table_point }
 import ../rules/code { code_of, read_code }
 import ../rules/draft { Draft }
-import ../rules/name { fitted }
+import ../rules/link { Offer }
+import ../rules/name { fitted, name_from }
 import ../rules/plate { Slice, slice_after }
+import ../rules/refusal { Refusal }
 import ../rules/tile { Diner, Tile }
+import ./house
 
 // The name is kept as it was typed.
 data SavedDraft { name: Text = "", plate: Text = "" }
@@ -20,6 +23,7 @@ var history = undo.History<SavedDraft>.new(max_steps: Size.largest())
 var is_renaming = false
 
 pub var is_open = false
+pub var refusal: Refusal? = none
 
 // The cursor counts from 0 at the seats, so that it stays put when the number of rings changes.
 var slice: Slice = 0
@@ -40,7 +44,29 @@ pub live lying = @cursor.ring.map(ring => @draft.plate.slices[@slice][ring])
 
 pub fn enter() { @is_open = true }
 
-pub fn leave() { @is_open = false }
+pub fn leave() {
+  call_off()
+  @is_open = false
+}
+
+pub action serve() {
+  skip if running
+
+  @refusal = none
+  match await house.taste(Offer { name: name_from(@typed_name), draft: @draft }) {
+    :refused(reason) => @refusal = reason
+    :served(made) => {
+      house.put_on_table(made)
+      @is_open = false
+    }
+  }
+}
+
+// Neither a tasting nor a refusal outlives the draft that it's about.
+fn call_off() {
+  serve.stop()
+  @refusal = none
+}
 
 pub fn point(event: PointerEvent) {
   point = table_point(event.x / event.width, event.y / event.height)
@@ -63,7 +89,10 @@ fn save(name: Str, next: Draft, is_typing: Bool = false) {
   store(SavedDraft { name, plate: code_of(next) })
 }
 
-fn store(value: SavedDraft) { @saved.set(value) }
+fn store(value: SavedDraft) {
+  call_off()
+  @saved.set(value)
+}
 
 pub fn seat(diner: Diner?) {
   var next = copy @draft
@@ -91,6 +120,7 @@ pub fn take_back() {
 
 // Once another tab has changed the draft, Undo here would wipe out its work.
 fn forget_edits() {
+  call_off()
   @history.clear()
   @is_renaming = false
 }

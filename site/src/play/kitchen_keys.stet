@@ -4,7 +4,15 @@ import ../rules/draft { ingredients, owner_of }
 import ../rules/tile { Diner, Tile, gap }
 import ./kitchen
 
-pub type Chore = outward | inward | clockwise | counterclockwise | next_noodle | put(Diner) | clear | undo
+pub type Chore =
+  | outward
+  | inward
+  | clockwise
+  | counterclockwise
+  | next_noodle
+  | put(Diner)
+  | clear
+  | undo
 
 pub const all: List<Command<Chore>> = [
   Command { id: :outward, label: "Move out, toward the seats", keys: "up" },
@@ -26,7 +34,8 @@ pub fn run(chore: Chore) {
     :inward => kitchen.move_in(1)
     :clockwise => kitchen.move_round(1)
     :counterclockwise => kitchen.move_round(-1)
-    :next_noodle => lay_next(ingredients.filter(tile => not tile.is_gap() and owner_of(tile) is none))
+    :next_noodle =>
+      lay_next(ingredients.filter(tile => not tile.is_gap() and owner_of(tile) is none))
     :put(diner) => if kitchen.lying is none {
       kitchen.seat(diner)
     } else {

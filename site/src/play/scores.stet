@@ -3,7 +3,9 @@ import json { Json }
 import storage
 import ../rules/best { best_of, keep_best }
 import ../rules/game { Game }
+import ../rules/homemade { is_homemade }
 import ../rules/menu { Dish, dishes }
+import ./shelf
 
 data Saved { fewest_turns: Map<Text, Int> = Map(), last_dish: Text = "" }
 Saved is Json
@@ -19,10 +21,12 @@ pub fn stars_for(dish: Dish) -> Int { best_for(dish).map(turns => dish.puzzle.st
 pub fn record(game: Game) { @saved.change(it => keep_best(edit it.fewest_turns, game)) }
 
 pub fn last_dish() -> Dish {
-  dishes.first_where(dish => dish.id == @saved.value.last_dish) else dishes[0]
+  id = @saved.value.last_dish
+  if shelf.find(id) is some(made) { return made.dish() }
+  dishes.first_where(dish => dish.id == id) else dishes[0]
 }
 
 // A special isn't remembered, since it may be off the menu by the next visit.
 pub fn remember(dish: Dish) {
-  if dishes.has(dish) { @saved.change(it => it.last_dish = copy dish.id) }
+  if dishes.has(dish) or is_homemade(dish) { @saved.change(it => it.last_dish = copy dish.id) }
 }

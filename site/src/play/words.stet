@@ -4,6 +4,7 @@ import ../rules/noodle { is_served, is_sharing }
 import ../rules/notation { initial }
 import ../rules/outlook { diners_where, outlook_of }
 import ../rules/plate { Plate, Twist }
+import ../rules/refusal { Refusal }
 import ../rules/tile { Diner, Piece, Side, Tile }
 import ../rules/turn { is_tangled }
 
@@ -81,4 +82,18 @@ pub fn spot_in_words(plate: Plate, spot: Spot) -> Text {
   ring = spot.ring else return "Seat {number}: {plate.seats[spot.slice].map(name_of) else "Nobody"}"
   tile = plate.slices[spot.slice][ring]
   "Slice {number} of {ring_name(ring, plate.ring_count())}: {tile_in_words(tile)}"
+}
+
+pub const tasting = "The chef is tasting…"
+
+pub fn refusal_in_words(refusal: Refusal) -> Text {
+  match refusal {
+    :nobody_seated => "Seat a diner first."
+    :no_meatball(diner) => "{name_of(diner)} has no meatball."
+    :no_seat(diner) => "{name_of(diner)} has a meatball but no seat."
+    :joined(one, other) => "{listed([one, other])} are on one noodle."
+    :already_finished(diner) => "{name_of(diner)}'s noodle is already finished."
+    :impossible => "Nobody could finish this plate."
+    :cannot_tell => "The chef can't tell if this can be finished."
+  }
 }

@@ -10,6 +10,7 @@ input { flex: 1; min-width: 0; font-size: 1rem }
 
 /* There's room for two lines, so that the buttons don't move as the news changes. */
 .news { min-height: 2lh; font: italic 1.05rem / 1.3 var(--font-heading) }
+.refused { color: var(--tomato); font-weight: 700 }
 
 .actions { display: flex; gap: 0.4rem }
 .actions > :global(button) { flex: 1 1 auto; min-height: 2.75rem; padding-inline: 0.4rem }

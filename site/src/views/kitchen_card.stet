@@ -3,12 +3,17 @@ import icons { Icon }
 import widgets/menus
 import ../play/kitchen
 import ../play/session
-import ../play/words { spot_in_words }
+import ../play/words { refusal_in_words, spot_in_words, tasting }
 import ../rules/draft { Draft }
 import ./pantry { Pantry }
 
 fn copy_the_dish() {
   kitchen.start_afresh(Draft.of(session.dish.puzzle.plate) else panic("any dish can be cooked"))
+}
+
+fn news() -> Text {
+  if kitchen.serve.running { return tasting }
+  kitchen.refusal.map(refusal_in_words) else "Choose a place or a seat, and then what goes there."
 }
 
 pub view KitchenCard() {
@@ -32,7 +37,7 @@ pub view KitchenCard() {
         on.input={kitchen.rename(value)}
       />
     </label>
-    <p class="news" role="status">"Choose a place or a seat, and then what goes there."</p>
+    <p class="news" class.refused={kitchen.refusal is not none} role="status">{news()}</p>
     <div class="actions">
       <button disabled={not kitchen.can_undo} on.click={kitchen.take_back()}>
         <Icon name={icons.undo_2}/>"Undo"
@@ -46,6 +51,9 @@ pub view KitchenCard() {
         }
         <menus.MenuItem on.click={copy_the_dish()}>"Copy of {session.dish.name}"</menus.MenuItem>
       </menus.Menu>
+      <button class="primary" on.click={kitchen.serve()}>
+        <Icon name={icons.hand_platter}/>"Serve"
+      </button>
     </div>
   </section>
 }

@@ -2,6 +2,7 @@ import icons { Icon }
 import widgets/dialog { Dialog }
 import ../play/scores
 import ../rules/menu { Dish, courses, dishes }
+import ./della_casa { DellaCasa }
 import ./dialog_title { DialogTitle }
 import ./dish_button { DishButton }
 import ./special { Special }
@@ -17,6 +18,7 @@ pub view MenuDialog(on.choose: Dish, on.cook, on.close) {
       <h3>"Della Casa"</h3>
       <button on.click={on.cook()}><Icon name={icons.cooking_pot}/>"Cook a plate"</button>
     </div>
+    <DellaCasa on.choose={on.choose(value)}/>
     for course in courses {
       <h3>{course.name}</h3>
       <div class="dishes">

@@ -1,5 +1,5 @@
 h2, p, dl { margin: 0 }
-h2 { font: 700 1.7rem / 1.1 var(--font-heading) }
+h2 { font: 700 1.7rem / 1.1 var(--font-heading); white-space: pre-wrap; overflow-wrap: anywhere }
 
 .score { display: flex; border-block: 1px solid var(--rule); padding-block: 0.6rem; text-align: center }
 .score div { flex: 1 }
