@@ -45,10 +45,11 @@ main > header nav button {
 
 main > header nav button:hover { background: rgb(0 0 0 / 0.5) }
 
-button:where(:not(.primary, .ghost, .plain, [role="menuitem"])) { background: #f1e4c3; color: var(--ink) }
-button:where(:not(.primary, .ghost, .plain, [role="menuitem"]):enabled):hover { background: #ead6a4 }
+button:where(:not(.primary, .danger, .ghost, .plain, [role="menuitem"])) { background: #f1e4c3; color: var(--ink) }
+button:where(:not(.primary, .danger, .ghost, .plain, [role="menuitem"]):enabled):hover { background: #ead6a4 }
 
 dialog { padding-top: 0; scroll-padding-top: 4.5rem; background: var(--paper); color: var(--ink) }
+dialog.confirm { padding-top: 1.4rem; overflow-wrap: anywhere }
 
 h1 {
   margin: 0;

@@ -1,7 +1,9 @@
 import icons { Icon }
+import widgets/dialog
 import widgets/shortcuts
 import ./play/commands
 import ./play/hands
+import ./play/house
 import ./play/kept
 import ./play/kitchen
 import ./play/kitchen_keys
@@ -25,7 +27,12 @@ claim never uses Storage.set except [
   sounds.toggle,
   kitchen.store,
   shelf.store,
+  scores.forget,
 ]
+
+// A plate and its score are forgotten only once the player has agreed.
+claim before shelf.remove(_) { dialog.confirm returned true }
+claim before scores.forget(_) { dialog.confirm returned true }
 
 type Popup = menu | help
 
@@ -74,6 +81,7 @@ view Page() {
       />
     }
     if @popup == Popup.help { <HelpDialog on.close={@popup = none}/> }
+    <dialog.ConfirmDialog/>
   </main>
 }
 

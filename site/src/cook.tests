@@ -91,10 +91,23 @@ pub fn della_casa(tab: BrowserTab) -> List<Text> {
   tab.click("Menu")
   plates = List.filled_by(
     tab.count(css(".homemade .dish")),
-    i => tab.name_of(
-      css(".homemade > :nth-child({i + 1}):is(.dish), .homemade > :nth-child({i + 1}) .dish")
-    ),
+    i => tab.name_of(css(".homemade > :nth-child({i + 1}) .dish")),
   )
   tab.click("Close")
   plates
+}
+
+// Presses Remove under a plate, and gives this answer. It leaves the menu closed.
+pub fn remove(tab: BrowserTab, name: Str, answer: Str = "Remove") {
+  tab.click("Menu")
+  tab.click(css(".entry[aria-label='{name}'] button", text: "Remove"))
+  expect tab.is_visible("Remove {name}?")
+  tab.click(css(".confirm button", text: answer))
+  tab.click("Close")
+}
+
+pub fn notice(tab: BrowserTab) -> Text { tab.texts(css(".notice")).join("") }
+
+pub fn all_stored(tab: BrowserTab) -> List<(Text, Text?)> {
+  tab.stored_keys(:local).map(key => (key, tab.stored(:local, key)))
 }

@@ -1,9 +1,14 @@
-// Serves the plates of Della Casa, from the kitchen or from a link.
-import ../rules/homemade { Homemade, id_of }
+// Serves and removes the plates of Della Casa.
+import widgets/dialog
+import ../rules/game { Game }
+import ../rules/homemade { Homemade, id_of, is_homemade }
 import ../rules/link { Offer }
+import ../rules/menu { dishes }
 import ../rules/tasting { Outcome, Tasting }
 import ./chef { max_positions, positions_per_frame }
 import ./hands
+import ./kept
+import ./scores
 import ./session
 import ./shelf
 
@@ -22,4 +27,35 @@ pub fn taste(offer: Offer) -> Outcome {
 pub fn put_on_table(made: Homemade) {
   hands.drop()
   session.serve(shelf.add(made).dish())
+}
+
+pub action ask_to_remove(made: Homemade) {
+  skip if running
+
+  is_sure = await dialog.confirm(
+    "Remove {made.offer.name}?",
+    detail: "Its best score and any half-played game go with it.",
+    accept: "Remove",
+    decline: "Keep it",
+    is_destructive: true,
+  )
+  if is_sure { remove(made) }
+}
+
+fn remove(made: Homemade) {
+  scores.forget(made.dish())
+
+  // A game with no turns keeps nothing.
+  kept.save(Game(made.dish()))
+
+  // This comes last. A tab that hears of it saves its new dish along with the scores that it sees.
+  shelf.remove(made)
+}
+
+// This covers a plate that another tab has removed too, since playing on would save its game again.
+task clear_the_table {
+  run while is_homemade(session.dish) and shelf.find(session.dish.id) is none
+
+  hands.drop()
+  session.serve(dishes[0])
 }

@@ -1,7 +1,7 @@
 // The best scores and the last dish, which the browser remembers between visits.
 import json { Json }
 import storage
-import ../rules/best { best_of, keep_best }
+import ../rules/best { best_of, forget_best, keep_best }
 import ../rules/game { Game }
 import ../rules/homemade { is_homemade }
 import ../rules/menu { Dish, dishes }
@@ -19,6 +19,8 @@ pub fn best_for(dish: Dish) -> Int? { best_of(@saved.value.fewest_turns, dish) }
 pub fn stars_for(dish: Dish) -> Int { best_for(dish).map(turns => dish.puzzle.stars(turns)) else 0 }
 
 pub fn record(game: Game) { @saved.change(it => keep_best(edit it.fewest_turns, game)) }
+
+pub fn forget(dish: Dish) { @saved.change(it => forget_best(edit it.fewest_turns, dish)) }
 
 pub fn last_dish() -> Dish {
   id = @saved.value.last_dish

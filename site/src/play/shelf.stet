@@ -55,6 +55,13 @@ pub fn add(made: Homemade) -> Homemade {
   plate.made
 }
 
+pub fn remove(made: Homemade) {
+  id = id_of(made.offer.draft)
+  _ = store(made.offer.draft, none)
+  _ = @saved.swap_remove(id)
+  _ = @unsaved.swap_remove(id)
+}
+
 fn store(draft: Draft, text: Str?) -> Bool {
   // Saving or removing a plate can't touch another, or any score or game.
   claim before Storage.set(_, written, _) { written == "noodles-plate/{code_of(draft)}" }

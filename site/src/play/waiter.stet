@@ -3,10 +3,18 @@ import ./chef
 import ./hands
 import ./remark { remark_on }
 import ./session
+import ./shelf
 import ./words { prospect_of, twist_in_words }
 
 pub live remark =
   about_the_grip() else remark_on(session.game, chef.verdict, session.news, chef.is_asked)
+
+// This is said above the remark, since it isn't about the game.
+pub live notice = if shelf.is_unsaved(session.dish.id) {
+  "Storage is full, so this plate lasts only for this visit."
+} else {
+  ""
+}
 
 fn about_the_grip() -> Text? {
   twist = try hands.grip?.twist()

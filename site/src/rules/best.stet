@@ -41,3 +41,11 @@ pub fn keep_best(edit bests: Map<Text, Int>, game: Game) {
   if not game.plate.is_everyone_fed() { return }
   bests[game.dish.id] = min(game.turns(), best_of(bests, game.dish) else game.turns())
 }
+
+pub fn forget_best(edit bests: Map<Text, Int>, dish: Dish) {
+  claim every id: Text {
+    bests.get(id) == if id == dish.id { none } else { (old bests).get(id) }
+  }
+
+  _ = bests.swap_remove(dish.id)
+}

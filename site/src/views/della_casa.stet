@@ -1,4 +1,6 @@
 // The course of homemade plates.
+import icons { Icon }
+import ../play/house
 import ../play/shelf
 import ../rules/menu { Dish }
 import ./dish_button { DishButton }
@@ -9,10 +11,15 @@ pub view DellaCasa(on.choose: Dish) {
   if shelf.newest_first.is_empty() {
     <p class="none">"Plates that you cook, or that friends send you, are listed here."</p>
   }
-  <div class="homemade">
+  <div class="homemade" tabindex="-1">
     for made in shelf.newest_first key made.dish().id {
       dish = made.dish()
-      <DishButton dish={dish} on.choose={on.choose(dish)}/>
+      <div class="entry" role="group" aria-label={dish.name}>
+        <DishButton dish={dish} on.choose={on.choose(dish)}/>
+        <button class="ghost small" on.click={house.ask_to_remove(made)}>
+          <Icon name={icons.trash_2}/>"Remove"
+        </button>
+      </div>
     }
   </div>
 }

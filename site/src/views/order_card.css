@@ -26,7 +26,8 @@ h2 { font: 700 1.7rem / 1.1 var(--font-heading); white-space: pre-wrap; overflow
 }
 
 /* There's room for three lines, so that the buttons don't move as the news changes. */
-.news { min-height: 3lh; font: italic 1.1rem / 1.3 var(--font-heading) }
+.words { min-height: 3lh; font: italic 1.1rem / 1.3 var(--font-heading) }
+.notice { color: var(--tomato); font-weight: 700 }
 
 .actions { display: flex; gap: 0.4rem }
 .actions button { flex: 1; min-height: 2.75rem; padding-inline: 0.4rem }
@@ -35,10 +36,10 @@ h2 { font: 700 1.7rem / 1.1 var(--font-heading); white-space: pre-wrap; overflow
 @media (max-aspect-ratio: 1 / 1), (max-width: 39.5rem), (max-height: 38rem) {
   .order { grid-template-columns: 1fr auto; align-items: center; gap: 0.5rem }
   .party { position: absolute; width: 1px; height: 1px; overflow: hidden; clip-path: inset(50%) }
-  .news, .actions { grid-column: 1 / -1 }
+  .words, .actions { grid-column: 1 / -1 }
   h2 { font-size: 1.3rem }
   .score { border: 0; padding: 0 }
   .score div { padding-inline: 0.55rem }
   .score dd { font-size: 1.4rem }
-  .news { font-size: 1rem }
+  .words { font-size: 1rem }
 }

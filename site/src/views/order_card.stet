@@ -22,7 +22,10 @@ pub view OrderCard() {
       </div>
     </dl>
     <Party/>
-    <p class="news" role="status">{waiter.remark}</p>
+    <div class="words">
+      <p class="notice" role="alert">{waiter.notice}</p>
+      <p class="news" role="status">{waiter.remark}</p>
+    </div>
     <div class="actions">
       <button
         class.primary={chef.is_dead_end}

@@ -1,0 +1,128 @@
+// Homemade plates when they're removed, and when storage is damaged, full or shared.
+import test_tabs { becomes_true }
+import ./cook { all_stored, card, della_casa, enter_kitchen, notice, remove, serve, set_draft }
+import ./player { hold, inner, order, outer, sit_down, twist }
+import ./rules/code { code_of }
+import ./rules/helpers { draft_of, pair, solo }
+import ./rules/menu { dishes }
+import ./rules/notation { write_plate }
+
+with test_tabs
+
+const first_table = "Table for Two, par 2, 0 turns, best –"
+
+test "Remove forgets one plate, with its score and game, and leaves the rest" {
+  set_time_limit(240s)
+  tab = sit_down()
+  tab.set_reduced_motion(true)
+  serve(tab, solo, "Solo")
+  twist(tab, inner, 4.0)
+  twist(tab, outer, 6.0)
+  tab.click("Restart")
+  twist(tab, inner, 1.0)
+  serve(tab, solo.replace("─", "."), "Bare")
+  twist(tab, inner, 4.0)
+  tab.click("Restart")
+  twist(tab, inner, 1.0)
+
+  remove(tab, "Solo")
+  expect card(tab) == "Bare, par 1, 1 turns, best 1"
+  tab.reload()
+  expect della_casa(tab) == ["Bare 3 of 3 stars 1 turn in"]
+  expect all_stored(tab)
+    .all(entry => not "{entry.0} {entry.1 else ""}".contains(code_of(draft_of(solo))))
+}
+
+test "a plate that another tab removes leaves the table, even while a ring is held" {
+  set_time_limit(180s)
+  (one, other) = (sit_down(), sit_down())
+  serve(one, write_plate(dishes[5].puzzle.plate), "Long")
+  hold(one, 306.0, 1.0)
+  remove(other, "Long")
+  one.pointer_up()
+  expect card(one) == first_table and della_casa(one).is_empty()
+}
+
+test "two tabs that are tasting at once don't lose each other's plates" {
+  set_time_limit(240s)
+  (one, other) = (sit_down(), sit_down())
+  enter_kitchen(one)
+  set_draft(one, write_plate(dishes[14].puzzle.plate), name: "Slow")
+  enter_kitchen(other)
+  one.click("Serve")
+  other.click("Serve")
+  expect becomes_true(9s, () => card(one) == card(other) and card(one).starts_with("Slow"))
+
+  serve(one, solo, "Solo")
+  serve(other, pair, "Pair")
+  for tab in [one, other] {
+    expect della_casa(tab) == ["Pair 0 of 3 stars", "Solo 0 of 3 stars", "Slow 0 of 3 stars"]
+  }
+}
+
+test "a tab that slept through another's save keeps that plate, and its name" {
+  set_time_limit(180s)
+  tab = sit_down()
+  key = "noodles-plate/{code_of(draft_of(solo))}"
+  serve(tab, solo, "First")
+  text = tab.stored(:local, key)
+  remove(tab, "First")
+  set_draft(tab, solo, name: "Second")
+  enter_kitchen(tab)
+  tab.store(:local, key, text, is_heard: false)
+  tab.click("Serve")
+  expect card(tab).starts_with("First") and tab.stored(:local, key) == text
+}
+
+test "a damaged plate is ignored, at no cost to the others" {
+  set_time_limit(240s)
+  tab = sit_down()
+  serve(tab, pair, "Pair")
+  twist(tab, inner, 6.0)
+  serve(tab, solo, "Solo")
+  key = "noodles-plate/{code_of(draft_of(solo))}"
+  of_pair =
+    tab.stored(:local, "noodles-plate/{code_of(draft_of(pair))}") else panic("it's not saved")
+  tab.store(:local, "noodles-plate/nonsense", of_pair)
+  for damaged in ["nonsense", of_pair] {
+    tab.store(:local, "noodles", `{"last_dish":"casa/` + code_of(draft_of(solo)) + `"}`)
+    tab.store(:local, key, damaged, is_heard: false)
+    tab.reload()
+    expect card(tab) == first_table and della_casa(tab) == ["Pair 0 of 3 stars 1 turn in"]
+  }
+
+  serve(tab, solo, "Mended")
+  expect della_casa(tab) == ["Mended 0 of 3 stars", "Pair 0 of 3 stars 1 turn in"]
+}
+
+test "when storage is full, a plate lasts for this visit, and the card says so" {
+  set_time_limit(240s)
+  warning = "Storage is full, so this plate lasts only for this visit."
+  tab = sit_down()
+  serve(tab, pair, "Pair")
+  expect notice(tab) == ""
+  set_draft(tab, solo, name: "Solo")
+  tab.set_storage_full(true)
+  enter_kitchen(tab)
+  tab.click("Serve")
+  expect card(tab) == "Solo, par 2, 0 turns, best –" and notice(tab) == warning
+
+  twist(tab, inner, 1.0)
+  order(tab, "Pair")
+  expect notice(tab) == ""
+    and della_casa(tab) == ["Solo 0 of 3 stars 1 turn in", "Pair 0 of 3 stars"]
+  order(tab, "Solo")
+  expect card(tab) == "Solo, par 2, 1 turns, best –" and notice(tab) == warning
+
+  // Once there's room, serving it again saves it.
+  has_room = each(false, true)
+  if has_room {
+    tab.set_storage_full(false)
+    serve(tab, solo, "Again")
+    expect notice(tab) == ""
+  }
+
+  tab.reload()
+  expect della_casa(tab).map(words => words[..4])
+    == if has_room { ["Solo", "Pair"] } else { ["Pair"] }
+}
