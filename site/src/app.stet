@@ -1,12 +1,15 @@
 import icons { Icon }
+import router
 import widgets/dialog
 import widgets/shortcuts
 import ./play/commands
+import ./play/copier { BrowserCopier, Copier }
 import ./play/hands
 import ./play/house
 import ./play/kept
 import ./play/kitchen
 import ./play/kitchen_keys
+import ./play/links
 import ./play/scores
 import ./play/session
 import ./play/shelf
@@ -18,6 +21,8 @@ import ./views/kitchen_card { KitchenCard }
 import ./views/menu_dialog { MenuDialog }
 import ./views/order_card { OrderCard }
 import ./views/plate_canvas { DraftCanvas, PlateCanvas }
+
+with Copier = BrowserCopier {}
 
 // Nothing else on the page can write over a saved score.
 claim never uses Storage.set except [
@@ -44,6 +49,16 @@ fn open(chosen: Popup) {
   @popup = chosen
 }
 
+// A link may also be pasted into a tab that's already open.
+task follow_link {
+  run while links.is_pending
+  restart on router.fragment()
+
+  @popup = none
+  kitchen.leave()
+  await links.follow()
+}
+
 fn press(event: KeyEvent) {
   if kitchen.is_open {
     if @keys.press(event, kitchen_keys.all) is some(chore) { kitchen_keys.run(chore) }
@@ -68,11 +83,13 @@ view Page() {
     if @popup == Popup.menu {
       <MenuDialog
         on.choose={
+          links.dismiss()
           kitchen.leave()
           session.serve(value)
           @popup = none
         }
         on.cook={
+          links.dismiss()
           show.skip()
           kitchen.enter()
           @popup = none

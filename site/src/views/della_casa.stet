@@ -3,6 +3,7 @@ import icons { Icon }
 import ../play/house
 import ../play/shelf
 import ../rules/menu { Dish }
+import ./copy_link { CopyLink }
 import ./dish_button { DishButton }
 
 pub view DellaCasa(on.choose: Dish) {
@@ -16,6 +17,7 @@ pub view DellaCasa(on.choose: Dish) {
       dish = made.dish()
       <div class="entry" role="group" aria-label={dish.name}>
         <DishButton dish={dish} on.choose={on.choose(dish)}/>
+        <CopyLink offer={made.offer} class="ghost small"/>
         <button class="ghost small" on.click={house.ask_to_remove(made)}>
           <Icon name={icons.trash_2}/>"Remove"
         </button>

@@ -29,7 +29,8 @@ h2 { font: 700 1.7rem / 1.1 var(--font-heading); white-space: pre-wrap; overflow
 .words { min-height: 3lh; font: italic 1.1rem / 1.3 var(--font-heading) }
 .notice { color: var(--tomato); font-weight: 700 }
 
-.actions { display: flex; gap: 0.4rem }
+.actions { display: flex; flex-wrap: wrap; gap: 0.4rem }
+.actions :global(.share) { flex: 100%; min-height: 2.75rem }
 .actions button { flex: 1; min-height: 2.75rem; padding-inline: 0.4rem }
 
 /* Where room is short, the faces show who's hungry, and the list is left for screen readers. */
@@ -42,4 +43,7 @@ h2 { font: 700 1.7rem / 1.1 var(--font-heading); white-space: pre-wrap; overflow
   .score div { padding-inline: 0.55rem }
   .score dd { font-size: 1.4rem }
   .words { font-size: 1rem }
+  .actions { flex-wrap: nowrap }
+  .actions :global(.share) { flex: 0 0 2.75rem; padding: 0 }
+  .actions :global(.share .caption) { position: absolute; width: 1px; height: 1px; overflow: hidden; clip-path: inset(50%) }
 }

@@ -5,10 +5,12 @@ import ../play/chef
 import ../play/commands
 import ../play/scores
 import ../play/session
+import ../play/shelf
 import ../play/waiter
 import ../play/words { name_of }
 import ../rules/notation { initial }
 import ../rules/tile { Diner }
+import ./copy_link { CopyLink }
 
 pub view OrderCard() {
   <section class="order paper" aria-label="This plate">
@@ -40,6 +42,9 @@ pub view OrderCard() {
       <button disabled={session.is_won} on.click={commands.run(:hint)}>
         <Icon name={icons.chef_hat}/>"Hint"
       </button>
+      if shelf.find(session.dish.id) is some(made) {
+        <CopyLink key={session.dish.id} offer={made.offer} class="share"/>
+      }
     </div>
   </section>
 }
