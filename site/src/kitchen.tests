@@ -155,3 +155,17 @@ test "a damaged draft is an empty one, and full storage doesn't stop the cooking
   press_all(tab, "left")
   expect chosen(tab).ends_with("Alba's meatball, pointing outward")
 }
+
+test "the help explains the kitchen, and gives its keys" {
+  tab = sit_down()
+  tab.click("How to play")
+  expect tab.is_visible("Your own plates") and tab.is_visible("Leave a gap, or empty the seat")
+}
+
+test "pressing things at random in the kitchen breaks nothing" {
+  set_time_limit(180s)
+  tab = sit_down()
+  enter_kitchen(tab)
+  start_afresh(tab, "Copy of Table for Two")
+  tab.run_random_steps(30)
+}

@@ -1,6 +1,7 @@
 import widgets/dialog { Dialog }
 import widgets/shortcuts
 import ../play/commands
+import ../play/kitchen_keys
 import ./dialog_title { DialogTitle }
 
 pub view HelpDialog(on.close) {
@@ -25,5 +26,31 @@ pub view HelpDialog(on.close) {
     <p>"Feed everyone in par for three stars, or within two more turns for two."</p>
     <h3>"Keys"</h3>
     <shortcuts.Sheet commands={commands.all}/>
+    <h3>"Your own plates"</h3>
+    <ol>
+      <li>
+        <b>"Cook. "</b>
+        "“Cook a plate”, on the menu, opens your draft. Choose a place or a seat, and then what goes "
+        "there. Start afresh for another size, or a copy of the dish on the table. Your draft and "
+        "your game are both kept."
+      </li>
+      <li>
+        <b>"Serve. "</b>
+        "Each diner needs a seat and a meatball, and nobody may start joined or finished. The chef "
+        "then tastes the plate, to see that it can be finished and to find its par."
+      </li>
+      <li>
+        <b>"Play. "</b>
+        "It's on the menu under Della Casa, until you remove it with its score and its game. Its "
+        "stars don't count toward the 60."
+      </li>
+      <li>
+        <b>"Share. "</b>
+        "“Copy link” gives an address that serves the same plate to a friend. It has the name and "
+        "the starting plate, and no recipe or score."
+      </li>
+    </ol>
+    <h3>"Keys in the kitchen"</h3>
+    <shortcuts.Sheet commands={kitchen_keys.all}/>
   </Dialog>
 }
