@@ -86,9 +86,11 @@ test "the arrows reach every place and seat, and leave an open menu its own keys
   tab = sit_down()
   enter_kitchen(tab)
   tab.press_in("Start afresh", "enter")
-  press_all(tab, "down down enter")
+  press_all(tab, "a down down enter")
   expect chosen(tab) == "Slice 1 of the outer ring: Gap"
-  tab.focus("Menu")
+  tab.press("z")
+  expect tab.is_disabled("Undo")
+  start_afresh(tab, "Empty, with 4 rings")
   press_all(tab, "left down down down down")
   expect chosen(tab) == "Slice 8 of the inner ring: Gap"
   tab.press("up")

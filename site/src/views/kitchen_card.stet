@@ -7,8 +7,14 @@ import ../play/words { refusal_in_words, spot_in_words, tasting }
 import ../rules/draft { Draft }
 import ./pantry { Pantry }
 
+// If the focus went back to the menu's button, Up and Down would open that again.
+fn start_afresh(fresh: Draft) {
+  kitchen.start_afresh(fresh)
+  Window.focus("pantry")
+}
+
 fn copy_the_dish() {
-  kitchen.start_afresh(Draft.of(session.dish.puzzle.plate) else panic("any dish can be cooked"))
+  start_afresh(Draft.of(session.dish.puzzle.plate) else panic("any dish can be cooked"))
 }
 
 fn news() -> Text {
@@ -45,7 +51,7 @@ pub view KitchenCard() {
       <menus.Menu>
         view label() { "Start afresh" }
         for count in 2..=4 {
-          <menus.MenuItem on.click={kitchen.start_afresh(Draft.empty(count))}>
+          <menus.MenuItem on.click={start_afresh(Draft.empty(count))}>
             "Empty, with {count} rings"
           </menus.MenuItem>
         }

@@ -1,5 +1,5 @@
 /* It's as tall for a seat as for a place, so that the rest of the card stays still. */
-.pantry { display: grid; align-content: center; gap: 0.3rem; height: 10.8rem }
+.pantry { display: grid; align-content: center; gap: 0.3rem; height: 10.8rem; outline: none }
 .shelf { display: grid; grid-template-columns: repeat(5, minmax(0, 1fr)); gap: 0.15rem }
 .meatballs { grid-template-columns: repeat(8, minmax(0, 1fr)); column-gap: 0 }
 

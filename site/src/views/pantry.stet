@@ -10,7 +10,7 @@ const noodles = ingredients.filter(tile => owner_of(tile) is none)
 const meatballs = ingredients.filter(tile => owner_of(tile) is not none)
 
 pub view Pantry() {
-  <div class="pantry" role="group" aria-labelledby="spot">
+  <div id="pantry" class="pantry" tabindex="-1" role="group" aria-labelledby="spot">
     if kitchen.lying is some(lying) {
       <div class="shelf">
         for i, tile in noodles key i { <TileButton tile={tile} is_there={tile == lying}/> }
