@@ -51,6 +51,9 @@ button:where(:not(.primary, .danger, .ghost, .plain, [role="menuitem"]):enabled)
 dialog { padding-top: 0; scroll-padding-top: 4.5rem; background: var(--paper); color: var(--ink) }
 dialog.confirm { padding-top: 1.4rem; overflow-wrap: anywhere }
 
+/* A tile's tooltip lies over the next row of tiles, and mustn't take their clicks. */
+[role="tooltip"] { pointer-events: none }
+
 h1 {
   margin: 0;
   color: var(--pasta);

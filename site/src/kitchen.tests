@@ -158,6 +158,15 @@ test "a damaged draft is an empty one, and full storage doesn't stop the cooking
   expect chosen(tab).ends_with("Alba's meatball, pointing outward")
 }
 
+test "a tile's button says what it is when the pointer rests on it" {
+  set_time_limit(120s)
+  tab = sit_down()
+  enter_kitchen(tab)
+  tab.hover("Cleo's meatball, pointing inward")
+  wait(1s)
+  expect tab.texts(css("[role=tooltip]")) == ["Cleo's meatball, pointing inward"]
+}
+
 test "the help explains the kitchen, and gives its keys" {
   tab = sit_down()
   tab.click("How to play")

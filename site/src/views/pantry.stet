@@ -1,5 +1,6 @@
 // What can go in the place or the seat that's chosen. A tile is drawn the way up that it would lie.
 import browser
+import widgets/tooltips
 import ../picture/samples { paint_sitter, paint_tile }
 import ../play/kitchen
 import ../play/words { name_of, tile_in_words }
@@ -25,6 +26,7 @@ pub view Pantry() {
       </div>
     }
   </div>
+  <tooltips.Tooltips/>
 }
 
 view TileButton(tile: Tile, is_there: Bool) {
@@ -33,7 +35,7 @@ view TileButton(tile: Tile, is_there: Bool) {
   <button
     class="plain"
     aria-label={words}
-    title={words}
+    data-tip={words}
     aria-pressed={is_there}
     on.click={kitchen.lay(tile)}
   >
