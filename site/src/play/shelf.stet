@@ -1,23 +1,19 @@
 // The plates of Della Casa. Each has a key of its own, so neither damage nor another tab's save can
 // cost a different plate anything.
 import storage
+import ../rules/casa { Casa }
 import ../rules/code { code_of }
 import ../rules/draft { Draft }
-import ../rules/homemade { Homemade, id_of }
+import ../rules/homemade { Homemade }
 import ../rules/shelving { Shelved, read_shelved, write_shelved }
 
 const prefix = "noodles-plate/"
 
-// These are both by their dishes' ids. Those that storage had no room for last for this visit.
-var saved = read_all()
-var unsaved = Map<Text, Shelved>()
+var casa = Casa(read_all())
 
 live other_tabs = storage.watch(prefix, on.outside_change: read_again())
 
-live shelved =
-  @saved.values() + @unsaved.keys().filter(is_unsaved).filter_map(id => @unsaved.get(id))
-
-pub live newest_first = @shelved.sorted_by(it => -it.number).map(it => it.made)
+pub live newest_first = @casa.plates.values().sorted_by(it => -it.number).map(it => it.made)
 
 fn read_all() -> Map<Text, Shelved> {
   var found = Map<Text, Shelved>()
@@ -25,41 +21,36 @@ fn read_all() -> Map<Text, Shelved> {
     code = key.strip_prefix(prefix) else continue
     text = Storage.get(:local, key) else continue
     plate = read_shelved(code, text) else continue
-    found[id_of(plate.made.offer.draft)] = plate
+    found[plate.made.id()] = plate
   }
 
   found
 }
 
 // A tab that was asleep may not have heard of another's saves.
-pub fn read_again() { @saved = read_all() }
+pub fn read_again() { @casa.catch_up(read_all()) }
 
-pub fn find(id: Str) -> Homemade? { @saved.get(id)?.made else @unsaved.get(id)?.made }
+pub fn find(id: Str) -> Homemade? { @casa.plates.get(id)?.made }
 
-pub fn is_unsaved(id: Str) -> Bool { @unsaved.has(id) and not @saved.has(id) }
+pub fn is_unsaved(id: Str) -> Bool { @casa.unsaved.has(id) }
 
-// Returns the plate as the shelf has it, which is under its first name.
+// Returns the plate as the shelf has it, which may be under another name.
 pub fn add(made: Homemade) -> Homemade {
   read_again()
-  id = id_of(made.offer.draft)
-  if @saved.get(id) is some(known) { return known.made }
+  @casa.add(made)
+  save(made.id())
+}
 
-  number = (@shelved.map(it => it.number).max() else 0).plus_capped(1)
-  plate = @unsaved.swap_remove(id) else Shelved { made, number }
-  if store(made.offer.draft, write_shelved(plate)) {
-    @saved[id] = plate
-  } else {
-    @unsaved[id] = plate
-  }
-
+// A plate that storage has no room for lasts for this visit.
+fn save(id: Str) -> Homemade {
+  plate = copy @casa.plates.get(id) else panic("it has just been shelved")
+  if is_unsaved(id) and store(plate.made.offer.draft, write_shelved(plate)) { @casa.mark_saved(id) }
   plate.made
 }
 
 pub fn remove(made: Homemade) {
-  id = id_of(made.offer.draft)
   _ = store(made.offer.draft, none)
-  _ = @saved.swap_remove(id)
-  _ = @unsaved.swap_remove(id)
+  @casa.remove(made.id())
 }
 
 fn store(draft: Draft, text: Str?) -> Bool {

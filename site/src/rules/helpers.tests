@@ -26,3 +26,5 @@ pub const pair = """
   ─  ─  │  ─  ─  ─  ─  ─
   .  A^ .  .  .  .  B^ .
   """
+
+pub const bare = solo.replace("─", ".")

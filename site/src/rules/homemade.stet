@@ -23,12 +23,14 @@ const note = "A specialty of the house. Copy its link to send it to a friend."
 
 pub fn id_of(draft: Draft) -> Text { prefix + code_of(draft) }
 
+pub fn Homemade.id(self) -> Text { id_of(@offer.draft) }
+
 pub fn is_homemade(dish: Dish) -> Bool { dish.id.starts_with(prefix) }
 
 pub fn Homemade.dish(self) -> Dish {
   claim result.puzzle == @puzzle and result.name == @offer.name and is_homemade(result)
 
-  Dish { id: id_of(@offer.draft), name: @offer.name, note, puzzle: @puzzle }
+  Dish { id: @id(), name: @offer.name, note, puzzle: @puzzle }
 }
 
 // Scores and games are saved by id. Whatever they're called, two plates share one only if they have

@@ -1,0 +1,36 @@
+import ./helpers { bare, draft_of, pair, solo }
+import ./link { Offer }
+import ./name { name_from }
+import ./search { solve }
+
+fn cooked(text: Str, name: Str) -> Homemade {
+  offer = Offer { name: name_from(name), draft: draft_of(text) }
+  :found(way) = solve(offer.draft.plate, 10_000) else panic("{name} can't be finished")
+  Homemade.checked(offer, way) else panic("{name} is unfit")
+}
+
+// What storage has once these have been served in turn.
+fn saved(plates: [Homemade]) -> Map<Text, Shelved> {
+  var found = Map<Text, Shelved>()
+  for i, made in plates { found[made.id()] = Shelved { made, number: i + 1 } }
+  found
+}
+
+// Oldest first, with a star on each that isn't saved.
+fn names(casa: Casa) -> Text {
+  casa.plates.values()
+    .sorted_by(plate => plate.number)
+    .map(plate => plate.made.offer.name + if casa.unsaved.has(plate.made.id()) { "*" } else { "" })
+    .join(" ")
+}
+
+test "an unsaved plate outlasts other tabs' saves, until one of them saves it too" {
+  var casa = Casa(saved([cooked(pair, "Pair")]))
+  casa.add(cooked(solo, "Solo"))
+  casa.add(cooked(pair, "Again"))
+  expect names(casa) == "Pair Solo*"
+  casa.catch_up(saved([cooked(bare, "Bare")]))
+  expect names(casa) == "Bare Solo*"
+  casa.catch_up(saved([cooked(solo, "Theirs"), cooked(bare, "Bare")]))
+  expect names(casa) == "Theirs Bare"
+}
