@@ -24,6 +24,13 @@ pub fn Game.new(dish: Dish) -> Game {
 
 pub fn Game.turns(self) -> Int { @twists.size }
 
+pub fn Game.rename(edit self, name: Str) {
+  claim @dish == Dish { ..old @dish, name }
+  claim @plate == old @plate and @twists == old @twists
+
+  @dish.name = name
+}
+
 // Returns false if the twist is refused, which costs nothing.
 pub fn Game.play(edit self, twist: Twist) -> Bool {
   require twist.ring < @plate.ring_count()

@@ -1,5 +1,6 @@
 // The game on the table, with what Undo brings back.
 import ./game { Game }
+import ./menu { Dish }
 import ./plate { Twist }
 import ./turn { after_turn }
 
@@ -38,6 +39,16 @@ pub fn Sitting.order(edit self, take next: Game) {
   if next.dish != @game.dish or @game.plate.is_everyone_fed() or not @can_undo() {
     self = Sitting(next)
   }
+}
+
+// A new name costs neither the game nor anything that Undo would bring back.
+pub fn Sitting.rename(edit self, name: Str) {
+  claim @game.dish == Dish { ..old @game.dish, name } and @game.twists == old @game.twists
+  claim @cleared.size == old @cleared.size
+  claim every i in 0..@cleared.size { @cleared[i].twists == (old @cleared)[i].twists }
+
+  @game.rename(name)
+  for edit earlier in @cleared { earlier.rename(name) }
 }
 
 pub fn Sitting.play(edit self, twist: Twist) {

@@ -1,13 +1,13 @@
 import ./menu { dishes }
 import ./plate { Notches, Plate }
 
-type Action = twist(u8, Notches) | follow_recipe | undo | restart
+type Action = twist(u8, Notches) | follow_recipe | undo | restart | rename(Text)
 
 test "Undo goes back through every earlier plate, each with its count" (
   choice: u8,
   actions: List<Action>,
 ) {
-  dish = dishes[Int(choice) % dishes.size]
+  var dish = copy dishes[Int(choice) % dishes.size]
   var sitting = Sitting(Game(dish))
   var model: List<(Plate, Int)> = [(dish.puzzle.plate, 0)]
   for action in actions + List.filled(actions.size, Action.undo) {
@@ -23,6 +23,10 @@ test "Undo goes back through every earlier plate, each with its count" (
       :restart => {
         sitting.start_over()
         if turns > 0 { model.push((dish.puzzle.plate, 0)) }
+      }
+      :rename(name) => {
+        sitting.rename(name)
+        dish.name = name
       }
     }
 
