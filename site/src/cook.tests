@@ -2,7 +2,7 @@
 import json
 import test_tabs { BrowserTab, becomes_true, css }
 import ./play/words { name_of, tile_in_words }
-import ./player { news, point_at }
+import ./player { news, outer, point_at, press_all }
 import ./rules/code { code_of, read_code }
 import ./rules/helpers { draft_of, plate_of }
 import ./rules/notation { read_tile, write_plate }
@@ -48,6 +48,12 @@ pub fn cook(tab: BrowserTab, text: Str) {
       tab.click(tile_in_words(tile))
     }
   }
+}
+
+// Turns Solo into Bare by the keys, wherever the cursor is.
+pub fn make_bare(tab: BrowserTab) {
+  choose(tab, 2, outer)
+  press_all(tab, "right backspace ".repeat(7))
 }
 
 // What a screen reader is told of the place or the seat that's chosen.
@@ -105,6 +111,14 @@ pub fn remove(tab: BrowserTab, name: Str, answer: Str = "Remove") {
   tab.click(css(".confirm button", text: answer))
   tab.click("Close")
 }
+
+pub fn press_change(tab: BrowserTab, name: Str) {
+  tab.click("Menu")
+  tab.click(css(".entry[aria-label='{name}'] button", text: "Change"))
+}
+
+// The kitchen's heading.
+pub fn heading(tab: BrowserTab) -> Text { tab.texts(css(".kitchen h2")).join("") }
 
 pub fn notice(tab: BrowserTab) -> Text { tab.texts(css(".notice")).join("") }
 

@@ -1,4 +1,4 @@
-// Serves and removes the plates of Della Casa.
+// Serves, changes and removes the plates of Della Casa.
 import widgets/dialog
 import ../rules/game { Game }
 import ../rules/homemade { Homemade, id_of, is_homemade }
@@ -24,9 +24,11 @@ pub fn taste(offer: Offer) -> Outcome {
   }
 }
 
-pub fn put_on_table(made: Homemade) {
+// A changed plate is given the id of its original.
+pub fn put_on_table(made: Homemade, original: Text? = none) {
   hands.drop()
-  session.serve(shelf.add(made).dish())
+  shelved = if original is some(id) { shelf.change(id, made) } else { shelf.add(made) }
+  session.serve(shelved.dish())
 }
 
 pub action ask_to_remove(made: Homemade) {

@@ -5,16 +5,22 @@ import extra/undo
 import ../picture/layout { Layout, Spot, table_point }
 import ../rules/code { code_of, read_code }
 import ../rules/draft { Draft }
+import ../rules/homemade { Homemade }
 import ../rules/link { Offer }
 import ../rules/name { fitted, name_from }
 import ../rules/plate { Slice, slice_after }
 import ../rules/refusal { Refusal }
 import ../rules/tile { Diner, Tile }
 import ./house
+import ./shelf
 
-// The name is kept as it was typed.
-data SavedDraft { name: Text = "", plate: Text = "" }
+// The name is kept as it was typed. The original is the id of the plate that's being changed.
+data SavedDraft { name: Text = "", plate: Text = "", original: Text? = none }
 SavedDraft is Json
+
+fn SavedDraft.apart_from(self, id: Str) -> SavedDraft {
+  SavedDraft { ..self, original: if @original == id { none } else { @original } }
+}
 
 const blank = SavedDraft { plate: code_of(Draft.empty(2)) }
 
@@ -31,6 +37,7 @@ var depth = 1
 
 pub live draft = read_code(@saved.value.plate) else Draft.empty(2)
 pub live typed_name = fitted(@saved.value.name)
+pub live changing: Homemade? = if @saved.value.original is some(id) { shelf.find(id) } else { none }
 pub live can_undo = @history.can_undo()
 live ring_count = @draft.plate.ring_count()
 
@@ -53,10 +60,13 @@ pub action serve() {
   skip if running
 
   @refusal = none
-  match await house.taste(Offer { name: name_from(@typed_name), draft: @draft }) {
+  offer = Offer { name: name_from(@typed_name), draft: @draft }
+  match await house.taste(offer) {
     :refused(reason) => @refusal = reason
     :served(made) => {
-      house.put_on_table(made)
+      original = copy @saved.value.original
+      house.put_on_table(made.named(offer.name), original: original)
+      if original is some(id) { end_change(id) }
       @is_open = false
     }
   }
@@ -82,39 +92,50 @@ pub fn move_in(rings: Int) {
 }
 
 // Every edit comes through here. A run of typing in the name is one step for Undo.
-fn save(name: Str, next: Draft, is_typing: Bool = false) {
-  if name == @typed_name and next == @draft { return }
+fn save(name: Str, next: Draft, original: Text?, is_typing: Bool = false) {
+  if name == @typed_name and next == @draft and original == @saved.value.original { return }
   if not (is_typing and @is_renaming) { @history.record(@saved.value) }
   @is_renaming = is_typing
-  store(SavedDraft { name, plate: code_of(next) })
+  call_off()
+  store(SavedDraft { name, plate: code_of(next), original })
 }
 
-fn store(value: SavedDraft) {
-  call_off()
-  @saved.set(value)
+fn store(value: SavedDraft) { @saved.set(value) }
+
+// The draft stops being a change of this plate, and so does each that Undo could bring back.
+fn end_change(id: Str) {
+  var steps = List<SavedDraft>(), step = copy blank
+  while @history.undo(edit step) { steps.push(step.apart_from(id)) }
+  @history.clear()
+  for earlier in reverse steps { @history.record(earlier) }
+
+  if @saved.value.original == id { store(@saved.value.apart_from(id)) }
 }
 
 pub fn seat(diner: Diner?) {
   var next = copy @draft
   next.seat(@slice, diner)
-  save(@typed_name, next)
+  save(@typed_name, next, @saved.value.original)
 }
 
 pub fn lay(tile: Tile) {
   ring = @cursor.ring else return
   var next = copy @draft
   next.lay(@slice, ring, tile)
-  save(@typed_name, next)
+  save(@typed_name, next, @saved.value.original)
 }
 
-pub fn rename(typed: Str) { save(fitted(typed), @draft, is_typing: true) }
+pub fn rename(typed: Str) { save(fitted(typed), @draft, @saved.value.original, is_typing: true) }
 
-pub fn start_afresh(fresh: Draft) { save("", fresh) }
+pub fn start_afresh(fresh: Draft) { save("", fresh, none) }
+
+pub fn change(made: Homemade) { save(made.offer.name, made.offer.draft, made.id()) }
 
 pub fn take_back() {
   var value = copy @saved.value
   if not @history.undo(edit value) { return }
   @is_renaming = false
+  call_off()
   store(value)
 }
 

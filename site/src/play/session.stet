@@ -19,11 +19,15 @@ pub live can_undo = @sitting.can_undo()
 pub live is_won = @game.plate.is_everyone_fed()
 
 pub fn serve(next: Dish) {
+  // Under a new name, it's still the dish that's on the table.
+  if next.id == @dish.id { rename(next.name) }
   @sitting.order(kept.game_of(next))
   scores.remember(next)
   @news = ""
   show.start(beats_of_arrival(@game.plate))
 }
+
+pub fn rename(name: Str) { @sitting.rename(name) }
 
 // A move that changes nothing saves nothing, so it can't write over another tab's game.
 fn save_if_changed(before: Game) {

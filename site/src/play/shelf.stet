@@ -41,21 +41,47 @@ pub fn add(made: Homemade) -> Homemade {
   save(made.id())
 }
 
-// A plate that storage has no room for lasts for this visit.
+// If the original has been removed meanwhile, this is a plate like any other.
+pub fn change(original: Str, made: Homemade) -> Homemade {
+  read_again()
+  if find(original) is none { @casa.add(made) } else { @casa.change(original, made) }
+  save(made.id())
+}
+
+// A plate that storage has no room for lasts for this visit, and the next has its originals.
 fn save(id: Str) -> Homemade {
+  // No original is erased until the plate that replaces it has been saved.
+  claim before erase(_) { store returned true }
+
   plate = copy @casa.plates.get(id) else panic("it has just been shelved")
-  if is_unsaved(id) and store(plate.made.offer.draft, write_shelved(plate)) { @casa.mark_saved(id) }
+  (draft, originals) = (plate.made.offer.draft, @casa.saved_as(id))
+
+  // Its key may still hold the original of some other change.
+  is_key_taken = @casa.is_covered(id) and not originals.has(draft)
+  if is_unsaved(id) and not is_key_taken and store(draft, write_shelved(plate)) {
+    for original in originals {
+      if original != draft { erase(original) }
+    }
+
+    @casa.mark_saved(id)
+  }
+
   plate.made
 }
 
 pub fn remove(made: Homemade) {
-  _ = store(made.offer.draft, none)
+  read_again()
+  for draft in @casa.saved_as(made.id()) { erase(draft) }
   @casa.remove(made.id())
 }
+
+fn erase(draft: Draft) { _ = store(draft, none) }
 
 fn store(draft: Draft, text: Str?) -> Bool {
   // Saving or removing a plate can't touch another, or any score or game.
   claim before Storage.set(_, written, _) { written == "noodles-plate/{code_of(draft)}" }
 
-  Storage.set(:local, prefix + code_of(draft), text)
+  // What's there already needs no room.
+  key = prefix + code_of(draft)
+  Storage.get(:local, key) == text or Storage.set(:local, key, text)
 }

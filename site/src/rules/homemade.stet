@@ -3,6 +3,7 @@ import ./code { code_of }
 import ./draft { Draft }
 import ./link { Offer }
 import ./menu { Dish, dishes }
+import ./name { Name }
 import ./plate { Twist }
 import ./puzzle { Puzzle }
 import ./refusal { flaw_in }
@@ -16,6 +17,12 @@ pub fn Homemade.checked(offer: Offer, recipe: [Twist]) -> Homemade? {
 
   if flaw_in(offer.draft.plate) is not none { return none }
   Homemade { offer, puzzle: try Puzzle.checked(offer.draft.plate, recipe) }
+}
+
+pub fn Homemade.named(self, name: Name) -> Homemade {
+  claim result.offer == Offer { ..@offer, name } and result.puzzle == @puzzle
+
+  Homemade { offer: Offer { ..@offer, name }, puzzle: @puzzle }
 }
 
 const prefix = "casa/"

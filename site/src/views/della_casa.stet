@@ -1,12 +1,13 @@
 // The course of homemade plates.
 import icons { Icon }
 import ../play/house
+import ../play/kitchen
 import ../play/shelf
 import ../rules/menu { Dish }
 import ./copy_link { CopyLink }
 import ./dish_button { DishButton }
 
-pub view DellaCasa(on.choose: Dish) {
+pub view DellaCasa(on.choose: Dish, on.cook) {
   task catch_up { shelf.read_again() }
 
   if shelf.newest_first.is_empty() {
@@ -17,6 +18,15 @@ pub view DellaCasa(on.choose: Dish) {
       dish = made.dish()
       <div class="entry" role="group" aria-label={dish.name}>
         <DishButton dish={dish} on.choose={on.choose(dish)}/>
+        <button
+          class="ghost small"
+          on.click={
+            kitchen.change(made)
+            on.cook()
+          }
+        >
+          <Icon name={icons.pencil}/>"Change"
+        </button>
         <CopyLink offer={made.offer} class="ghost small"/>
         <button class="ghost small" on.click={house.ask_to_remove(made)}>
           <Icon name={icons.trash_2}/>"Remove"

@@ -1,8 +1,8 @@
 .kitchen { grid-template-columns: minmax(0, 1fr); gap: 0.7rem }
 .top { display: flex; align-items: center; justify-content: space-between }
-.top button { margin-inline-end: -0.4rem; padding-inline: 0.4rem }
+.top button { flex: none; margin-inline-end: -0.4rem; padding-inline: 0.4rem }
 h2, p { margin: 0 }
-h2 { font: 700 1.5rem / 1.1 var(--font-heading) }
+h2 { font: 700 1.5rem / 1.1 var(--font-heading); white-space: pre-wrap; overflow-wrap: anywhere }
 label { display: flex; align-items: center; gap: 0.6rem }
 
 /* A phone zooms in on a field whose text is any smaller. */

@@ -25,7 +25,7 @@ fn news() -> Text {
 pub view KitchenCard() {
   <section class="kitchen paper" aria-label="The kitchen">
     <div class="top">
-      <h2>"The Kitchen"</h2>
+      <h2>{kitchen.changing.map(made => "Changing {made.offer.name}") else "The Kitchen"}</h2>
       <button class="ghost" on.click={kitchen.leave()}>
         <Icon name={icons.arrow_left}/>"Back to table"
       </button>

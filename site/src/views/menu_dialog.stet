@@ -18,7 +18,7 @@ pub view MenuDialog(on.choose: Dish, on.cook, on.close) {
       <h3>"Della Casa"</h3>
       <button on.click={on.cook()}><Icon name={icons.cooking_pot}/>"Cook a plate"</button>
     </div>
-    <DellaCasa on.choose={on.choose(value)}/>
+    <DellaCasa on.choose={on.choose(value)} on.cook={on.cook()}/>
     for course in courses {
       <h3>{course.name}</h3>
       <div class="dishes">

@@ -1,0 +1,151 @@
+// Changing a plate that's been served.
+import test_tabs { BrowserTab, css }
+import ./cook {
+  all_stored, card, cook, della_casa, draft, enter_kitchen, heading, lay, make_bare, press_change,
+  press_serve, serve, start_afresh,
+}
+import ./player { inner, news, order, outer, party, sit_down, twist }
+import ./rules/helpers { bare, pair, solo }
+
+with test_tabs
+
+fn with_solo() -> BrowserTab {
+  tab = sit_down()
+  tab.set_reduced_motion(true)
+  serve(tab, solo, "Solo")
+  tab
+}
+
+// Chooses each plate of Della Casa in turn, and reads its card.
+fn cards(tab: BrowserTab) -> List<Text> {
+  List.filled_by(della_casa(tab).size, i => {
+    tab.click("Menu")
+    tab.click(css(".homemade > :nth-child({i + 1}) .name"))
+    card(tab).replace(", 0 turns, best –", "")
+  })
+}
+
+test "a changed plate takes the old one's place, and is put on the table" {
+  set_time_limit(240s)
+  tab = with_solo()
+  serve(tab, pair, "Pair")
+  press_change(tab, "Solo")
+  expect heading(tab) == "Changing Solo" and draft(tab) == solo and tab.value("Name") == "Solo"
+  make_bare(tab)
+  expect draft(tab) == bare
+  press_serve(tab)
+  for _ in 0..2 {
+    expect card(tab) == "Solo, par 1, 0 turns, best –"
+    expect della_casa(tab) == ["Pair 0 of 3 stars", "Solo 0 of 3 stars"]
+    tab.reload()
+  }
+
+  twist(tab, inner, 4.0)
+  expect party(tab) == ["Alba is fed"]
+  tab.click("See the menu")
+  expect tab.count(css("button", text: "Change")) == 2
+}
+
+test "a refusal leaves the plate as it was, and the change outlasts a reload" {
+  set_time_limit(240s)
+  tab = with_solo()
+  stored = all_stored(tab).filter(entry => entry.0 != "noodles-draft")
+  press_change(tab, "Solo")
+  tab.type("Name", "Duo")
+  lay(tab, 2, outer, "─")
+  press_serve(tab)
+  expect news(tab) == "Nobody could finish this plate." and cards(tab) == ["Solo, par 2"]
+  expect all_stored(tab).filter(entry => entry.0 != "noodles-draft") == stored
+
+  tab.reload()
+  enter_kitchen(tab)
+  expect heading(tab) == "Changing Solo" and tab.value("Name") == "Duo"
+  expect draft(tab) == solo.replace("│", "─")
+  lay(tab, 0, outer, "│")
+  press_serve(tab)
+  expect cards(tab) == ["Duo, par 1"]
+}
+
+test "Undo takes back Change, and the draft from before is an ordinary one" {
+  set_time_limit(240s)
+  tab = with_solo()
+  enter_kitchen(tab)
+  cook(tab, pair)
+  tab.type("Name", "Pair")
+  press_change(tab, "Solo")
+  tab.click("Undo")
+  expect heading(tab) == "The Kitchen" and draft(tab) == pair and tab.value("Name") == "Pair"
+  press_serve(tab)
+  expect cards(tab) == ["Pair, par 4", "Solo, par 2"]
+}
+
+test "starting afresh ends a change, unless that's undone" {
+  set_time_limit(240s)
+  tab = with_solo()
+  press_change(tab, "Solo")
+  start_afresh(tab, "Copy of Solo")
+  expect heading(tab) == "The Kitchen"
+  tab.click("Undo")
+  expect heading(tab) == "Changing Solo"
+
+  cook(tab, pair)
+  tab.type("Name", "Pair")
+  press_serve(tab)
+  expect cards(tab) == ["Pair, par 4", "Solo, par 2"]
+}
+
+test "a new name, or no change at all, keeps the score, the game and its Undo" {
+  set_time_limit(240s)
+  tab = with_solo()
+  twist(tab, inner, 4.0)
+  twist(tab, outer, 6.0)
+  tab.click("Restart")
+  twist(tab, inner, 1.0)
+  name = each("Solo", "Duo")
+  press_change(tab, "Solo")
+  expect draft(tab) == solo
+  tab.type("Name", name)
+  press_serve(tab)
+  expect card(tab) == "{name}, par 2, 1 turns, best 2"
+  expect della_casa(tab) == ["{name} 3 of 3 stars 1 turn in"]
+  for _ in 0..2 { tab.click("Undo") }
+  expect card(tab) == "{name}, par 2, 2 turns, best 2"
+}
+
+test "Undo takes back the edits of a change that's been served, but doesn't start it again" {
+  set_time_limit(240s)
+  tab = with_solo()
+  press_change(tab, "Solo")
+  tab.type("Name", "Duo")
+  lay(tab, 0, outer, ".")
+  lay(tab, 0, outer, "─")
+  press_serve(tab)
+  enter_kitchen(tab)
+  for (gaps, name) in [(15, "Duo"), (14, "Duo"), (14, "Solo")] {
+    expect heading(tab) == "The Kitchen"
+    tab.click("Undo")
+    expect draft(tab)?.bytes.count(byte => byte == '.') == gaps and tab.value("Name") == name
+  }
+
+  press_serve(tab)
+  expect cards(tab) == ["Duo, par 2"]
+}
+
+test "a plate that's changed into another merges with it, and has only that one's score and game" {
+  set_time_limit(240s)
+  tab = with_solo()
+  twist(tab, inner, 4.0)
+  twist(tab, outer, 6.0)
+  serve(tab, pair, "Pair")
+  serve(tab, bare, "Bare")
+  twist(tab, inner, 1.0)
+  order(tab, "Solo")
+  press_change(tab, "Solo")
+  make_bare(tab)
+  press_serve(tab)
+  for _ in 0..2 {
+    expect card(tab) == "Solo, par 1, 1 turns, best –"
+    expect della_casa(tab) == ["Pair 0 of 3 stars", "Solo 0 of 3 stars 1 turn in"]
+    tab.reload()
+  }
+}
