@@ -1,8 +1,8 @@
 // Changing a plate that's been served.
 import test_tabs { BrowserTab, css }
 import ./cook {
-  all_stored, card, cook, della_casa, draft, enter_kitchen, heading, lay, make_bare, press_change,
-  press_serve, serve, start_afresh,
+  all_stored, card, cook, della_casa, draft, enter_kitchen, heading, lay, link_to, make_bare,
+  open_link, press_change, press_serve, remove, serve, start_afresh,
 }
 import ./player { inner, news, order, outer, party, sit_down, twist }
 import ./rules/helpers { bare, pair, solo }
@@ -148,4 +148,98 @@ test "a plate that's changed into another merges with it, and has only that one'
     expect della_casa(tab) == ["Pair 0 of 3 stars", "Solo 0 of 3 stars 1 turn in"]
     tab.reload()
   }
+}
+
+test "removing the plate ends the change, and leaves the draft" {
+  set_time_limit(240s)
+  tab = with_solo()
+  serve(tab, pair, "Pair")
+  press_change(tab, "Solo")
+  make_bare(tab)
+  remove(tab, "Solo")
+  expect heading(tab) == "The Kitchen" and draft(tab) == bare
+  press_serve(tab)
+  expect cards(tab) == ["Solo, par 1", "Pair, par 4"]
+}
+
+test "a removed plate's link doesn't start its change again, even through Undo or a reload" {
+  set_time_limit(240s)
+  tab = with_solo()
+  press_change(tab, "Solo")
+  tab.type("Name", "Duo")
+  remove(tab, "Solo")
+  has_reloaded = each(false, true)
+  if has_reloaded { tab.reload() }
+  open_link(tab, link_to(solo, "Solo"))
+  enter_kitchen(tab)
+  expect heading(tab) == "The Kitchen" and tab.value("Name") == "Duo"
+  if not has_reloaded {
+    tab.click("Undo")
+    expect heading(tab) == "The Kitchen" and tab.value("Name") == "Solo"
+  }
+}
+
+test "opening a link, or removing another plate, doesn't end a change or finish it" {
+  set_time_limit(240s)
+  tab = with_solo()
+  press_change(tab, "Solo")
+  for (text, name) in [(solo, "Other"), (pair, "Pair")] { open_link(tab, link_to(text, name)) }
+  expect cards(tab) == ["Pair, par 4", "Solo, par 2"]
+  remove(tab, "Pair")
+  enter_kitchen(tab)
+  expect heading(tab) == "Changing Solo"
+}
+
+fn copy_link(tab: BrowserTab) -> Text {
+  tab.click("Copy link")
+  tab.copied()?.strip_prefix("https://page.test") else panic("no link was copied")
+}
+
+test "a new link has the new name, and an earlier one renames nothing" {
+  set_time_limit(240s)
+  tab = sit_down()
+  serve(tab, solo, "Sloo")
+  earlier = copy_link(tab)
+  press_change(tab, "Sloo")
+  tab.type("Name", "  Solo ")
+  press_serve(tab)
+  later = copy_link(tab)
+  expect cards(tab) == ["Solo, par 2"]
+  order(tab, "Bella Notte")
+  open_link(tab, earlier)
+  expect card(tab) == "Solo, par 2, 0 turns, best –" and cards(tab) == ["Solo, par 2"]
+  tab.close()
+
+  // Each of these is another browser, with nothing saved.
+  for (zone, link, name) in [("Europe/Rome", later, "Solo"), ("Asia/Tokyo", earlier, "Sloo")] {
+    friend = sit_down(zone: zone)
+    open_link(friend, link)
+    expect card(friend) == "{name}, par 2, 0 turns, best –"
+    friend.close()
+  }
+}
+
+test "an earlier link still opens the old plate, with its own score and game" {
+  set_time_limit(240s)
+  tab = with_solo()
+  has_played = each(false, true)
+  if has_played {
+    twist(tab, inner, 4.0)
+    twist(tab, outer, 6.0)
+    tab.click("Restart")
+    twist(tab, inner, 1.0)
+  }
+
+  earlier = copy_link(tab)
+  press_change(tab, "Solo")
+  make_bare(tab)
+  tab.type("Name", "Bare")
+  press_serve(tab)
+  expect copy_link(tab) == link_to(bare, "Bare")
+  enter_kitchen(tab)
+  expect heading(tab) == "The Kitchen" and draft(tab) == bare
+
+  open_link(tab, earlier)
+  expect cards(tab)
+    == [if has_played { "Solo, par 2, 1 turns, best 2" } else { "Solo, par 2" }, "Bare, par 1"]
 }

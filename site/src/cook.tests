@@ -5,6 +5,8 @@ import ./play/words { name_of, tile_in_words }
 import ./player { news, outer, point_at, press_all }
 import ./rules/code { code_of, read_code }
 import ./rules/helpers { draft_of, plate_of }
+import ./rules/link { Offer, write_link }
+import ./rules/name { name_from }
 import ./rules/notation { read_tile, write_plate }
 
 const seats = 470.0
@@ -121,6 +123,15 @@ pub fn press_change(tab: BrowserTab, name: Str) {
 pub fn heading(tab: BrowserTab) -> Text { tab.texts(css(".kitchen h2")).join("") }
 
 pub fn notice(tab: BrowserTab) -> Text { tab.texts(css(".notice")).join("") }
+
+pub fn link_to(text: Str, name: Str) -> Text {
+  "/#" + write_link(Offer { name: name_from(name), draft: draft_of(text) })
+}
+
+pub fn open_link(tab: BrowserTab, link: Str) {
+  tab.visit(link)
+  expect becomes_true(60s, () => notice(tab) != tasting)
+}
 
 pub fn all_stored(tab: BrowserTab) -> List<(Text, Text?)> {
   tab.stored_keys(:local).map(key => (key, tab.stored(:local, key)))

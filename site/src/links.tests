@@ -1,14 +1,13 @@
 // Sending a plate to a friend.
 import test_tabs { BrowserTab, becomes_true, css, wait }
 import ./cook {
-  all_stored, card, della_casa, draft, enter_kitchen, notice, remove, serve, set_draft, tasting,
+  all_stored, card, della_casa, draft, enter_kitchen, link_to, notice, open_link, remove, serve,
+  set_draft, tasting,
 }
 import ./play/copier { Copier }
 import ./player { hold, inner, news, order, outer, sit_down, twist }
-import ./rules/helpers { draft_of, pair, solo }
-import ./rules/link { Offer, write_link }
+import ./rules/helpers { pair, solo }
 import ./rules/menu { dishes }
-import ./rules/name { name_from }
 import ./rules/notation { write_plate }
 
 with test_tabs
@@ -17,15 +16,6 @@ const site = "https://page.test"
 const first_table = "Table for Two, par 2, 0 turns, best –"
 const refused = "That link isn't a plate we can serve."
 const slow_plate = write_plate(dishes[14].puzzle.plate)
-
-fn link_to(text: Str, name: Str) -> Text {
-  "/#" + write_link(Offer { name: name_from(name), draft: draft_of(text) })
-}
-
-fn open_link(tab: BrowserTab, link: Str) {
-  tab.visit(link)
-  expect becomes_true(60s, () => notice(tab) != tasting)
-}
 
 fn copied(tab: BrowserTab) -> Text { tab.copied() else panic("nothing was copied") }
 

@@ -8,6 +8,7 @@ import ../rules/tasting { Outcome, Tasting }
 import ./chef { max_positions, positions_per_frame }
 import ./hands
 import ./kept
+import ./kitchen
 import ./scores
 import ./session
 import ./shelf
@@ -26,6 +27,9 @@ pub fn taste(offer: Offer) -> Outcome {
 
 // A changed plate is given the id of its original.
 pub fn put_on_table(made: Homemade, original: Text? = none) {
+  // A change that ended when its plate was removed doesn't start again when that comes back.
+  if shelf.find(made.id()) is none { kitchen.end_change(made.id()) }
+
   hands.drop()
   shelved = if original is some(id) { shelf.change(id, made) } else { shelf.add(made) }
   session.serve(shelved.dish())

@@ -37,7 +37,10 @@ var depth = 1
 
 pub live draft = read_code(@saved.value.plate) else Draft.empty(2)
 pub live typed_name = fitted(@saved.value.name)
+
+// This is none once the plate has been removed, here or in another tab.
 pub live changing: Homemade? = if @saved.value.original is some(id) { shelf.find(id) } else { none }
+
 pub live can_undo = @history.can_undo()
 live ring_count = @draft.plate.ring_count()
 
@@ -103,7 +106,10 @@ fn save(name: Str, next: Draft, original: Text?, is_typing: Bool = false) {
 fn store(value: SavedDraft) { @saved.set(value) }
 
 // The draft stops being a change of this plate, and so does each that Undo could bring back.
-fn end_change(id: Str) {
+pub fn end_change(id: Str) {
+  // A tab that was asleep mustn't save an older draft over another's.
+  @saved.read_again()
+
   var steps = List<SavedDraft>(), step = copy blank
   while @history.undo(edit step) { steps.push(step.apart_from(id)) }
   @history.clear()
