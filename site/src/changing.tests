@@ -1,29 +1,13 @@
 // Changing a plate that's been served.
 import test_tabs { BrowserTab, css }
 import ./cook {
-  all_stored, card, cook, della_casa, draft, enter_kitchen, heading, lay, link_to, make_bare,
-  open_link, press_change, press_serve, remove, serve, start_afresh,
+  all_stored, card, cards, cook, della_casa, draft, enter_kitchen, heading, lay, link_to, make_bare,
+  open_link, press_change, press_serve, remove, serve, start_afresh, with_solo,
 }
 import ./player { inner, news, order, outer, party, sit_down, twist }
 import ./rules/helpers { bare, pair, solo }
 
 with test_tabs
-
-fn with_solo() -> BrowserTab {
-  tab = sit_down()
-  tab.set_reduced_motion(true)
-  serve(tab, solo, "Solo")
-  tab
-}
-
-// Chooses each plate of Della Casa in turn, and reads its card.
-fn cards(tab: BrowserTab) -> List<Text> {
-  List.filled_by(della_casa(tab).size, i => {
-    tab.click("Menu")
-    tab.click(css(".homemade > :nth-child({i + 1}) .name"))
-    card(tab).replace(", 0 turns, best –", "")
-  })
-}
 
 test "a changed plate takes the old one's place, and is put on the table" {
   set_time_limit(240s)

@@ -2,9 +2,10 @@
 import json
 import test_tabs { BrowserTab, becomes_true, css }
 import ./play/words { name_of, tile_in_words }
-import ./player { news, outer, point_at, press_all }
+import ./player { news, outer, point_at, press_all, sit_down }
 import ./rules/code { code_of, read_code }
-import ./rules/helpers { draft_of, plate_of }
+import ./rules/helpers { draft_of, plate_of, solo }
+import ./rules/homemade { id_of }
 import ./rules/link { Offer, write_link }
 import ./rules/name { name_from }
 import ./rules/notation { read_tile, write_plate }
@@ -61,7 +62,7 @@ pub fn make_bare(tab: BrowserTab) {
 // What a screen reader is told of the place or the seat that's chosen.
 pub fn chosen(tab: BrowserTab) -> Text { tab.texts(css("#spot")).join("") }
 
-data Saved { name: Text, plate: Text }
+data Saved { name: Text, plate: Text, original: Text? = none }
 Saved is json.Json
 
 // The draft that's in storage, written as in rules/notation.stet.
@@ -71,8 +72,9 @@ pub fn draft(tab: BrowserTab) -> Text? {
 }
 
 // Puts a whole draft in the kitchen, as another tab might, which is much quicker than cooking it.
-pub fn set_draft(tab: BrowserTab, text: Str, name: Str = "") {
-  tab.store(:local, "noodles-draft", json.encode(Saved { name, plate: code_of(draft_of(text)) }))
+pub fn set_draft(tab: BrowserTab, text: Str, name: Str = "", original: Str? = none) {
+  saved = Saved { name, plate: code_of(draft_of(text)), original: original.map(it => id_of(draft_of(it))) }
+  tab.store(:local, "noodles-draft", json.encode(saved))
 }
 
 pub const tasting = "The chef is tasting…"
@@ -103,6 +105,22 @@ pub fn della_casa(tab: BrowserTab) -> List<Text> {
   )
   tab.click("Close")
   plates
+}
+
+pub fn with_solo() -> BrowserTab {
+  tab = sit_down()
+  tab.set_reduced_motion(true)
+  serve(tab, solo, "Solo")
+  tab
+}
+
+// Chooses each plate of Della Casa in turn, and reads its card.
+pub fn cards(tab: BrowserTab) -> List<Text> {
+  List.filled_by(della_casa(tab).size, i => {
+    tab.click("Menu")
+    tab.click(css(".homemade > :nth-child({i + 1}) .name"))
+    card(tab).replace(", 0 turns, best –", "")
+  })
 }
 
 // Presses Remove under a plate, and gives this answer. It leaves the menu closed.

@@ -58,10 +58,20 @@ fn remove(made: Homemade) {
   shelf.remove(made)
 }
 
-// This covers a plate that another tab has removed too, since playing on would save its game again.
-task clear_the_table {
-  run while is_homemade(session.dish) and shelf.find(session.dish.id) is none
+// The place in Della Casa of the plate that's on the table.
+var place: Size? = none
 
-  hands.drop()
-  session.serve(dishes[0])
+// This covers a plate that another tab has changed or removed too, since playing on would save its
+// game again.
+task follow_the_shelf {
+  run while is_homemade(session.dish)
+  restart on shelf.entry(session.dish.id)
+
+  if shelf.entry(session.dish.id) is some(plate) {
+    @place = plate.number
+    session.rename(plate.made.offer.name)
+  } else {
+    hands.drop()
+    session.serve(shelf.in_place(@place)?.dish() else dishes[0])
+  }
 }

@@ -30,7 +30,13 @@ fn read_all() -> Map<Text, Shelved> {
 // A tab that was asleep may not have heard of another's saves.
 pub fn read_again() { @casa.catch_up(read_all()) }
 
-pub fn find(id: Str) -> Homemade? { @casa.plates.get(id)?.made }
+pub fn entry(id: Str) -> Shelved? { @casa.plates.get(id) }
+
+pub fn find(id: Str) -> Homemade? { entry(id)?.made }
+
+pub fn in_place(number: Size?) -> Homemade? {
+  @casa.plates.values().first_where(plate => plate.number == number)?.made
+}
 
 pub fn is_unsaved(id: Str) -> Bool { @casa.unsaved.has(id) }
 

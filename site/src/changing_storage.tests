@@ -1,0 +1,143 @@
+// Changing a plate when storage is full, or shared with another tab.
+import test_tabs { becomes_true, wait }
+import ./cook {
+  card, cards, draft, enter_kitchen, heading, lay, link_to, make_bare, notice, open_link,
+  press_change, press_serve, remove, serve, set_draft, tasting, with_solo,
+}
+import ./player { hold, inner, news, order, outer, sit_down, twist }
+import ./rules/code { code_of }
+import ./rules/helpers { bare, draft_of, pair, solo }
+import ./rules/menu { dishes }
+import ./rules/notation { write_plate }
+
+with test_tabs
+
+const warning = "Storage is full, so this plate lasts only for this visit."
+
+test "when storage is full, a change lasts for this visit" {
+  set_time_limit(240s)
+  tab = with_solo()
+  tab.set_storage_full(true)
+  press_change(tab, "Solo")
+  is_new_name = each(false, true)
+  if is_new_name { tab.type("Name", "Duo") } else { make_bare(tab) }
+  press_serve(tab)
+  expect cards(tab) == [if is_new_name { "Duo, par 2" } else { "Solo, par 1" }]
+  expect notice(tab) == warning
+  enter_kitchen(tab)
+  expect heading(tab) == "The Kitchen"
+  expect tab.value("Name") == if is_new_name { "Duo" } else { "Solo" }
+
+  tab.reload()
+  expect cards(tab) == ["Solo, par 2"] and notice(tab) == ""
+}
+
+test "a change of nothing needs no room" {
+  set_time_limit(120s)
+  tab = with_solo()
+  tab.set_storage_full(true)
+  press_change(tab, "Solo")
+  press_serve(tab)
+  expect cards(tab) == ["Solo, par 2"] and notice(tab) == ""
+}
+
+test "the next visit never has both a plate and its unsaved change, whatever is done once there's room" {
+  set_time_limit(300s)
+  tab = with_solo()
+  tab.set_storage_full(true)
+  press_change(tab, "Solo")
+  make_bare(tab)
+  tab.type("Name", "Bare")
+  press_serve(tab)
+  tab.set_storage_full(false)
+
+  way = each("serve", "change", "remove", "link")
+  match way {
+    "serve" | "change" => {
+      if way == "serve" { enter_kitchen(tab) } else { press_change(tab, "Bare") }
+      press_serve(tab)
+      expect notice(tab) == ""
+    }
+    "remove" => remove(tab, "Bare")
+    else => {
+      open_link(tab, link_to(solo, "Sloo"))
+      expect cards(tab) == ["Sloo, par 2", "Bare, par 1"]
+    }
+  }
+
+  tab.reload()
+  expect cards(tab).join("; ") == match way {
+    "remove" => ""
+    "link" => "Solo, par 2"
+    else => "Bare, par 1"
+  }
+}
+
+test "another tab's table gets the new name, and keeps its own game" {
+  set_time_limit(240s)
+  one = with_solo()
+  other = sit_down()
+  twist(other, inner, 1.0)
+  twist(other, inner, 1.0)
+  twist(one, inner, 1.0)
+  press_change(one, "Solo")
+  one.type("Name", "Duo")
+  press_serve(one)
+  expect card(other) == "Duo, par 2, 2 turns, best –"
+  order(other, "Duo")
+  expect card(other) == "Duo, par 2, 2 turns, best –"
+}
+
+test "another tab's table gets the changed plate, even while a ring is held" {
+  set_time_limit(240s)
+  one = with_solo()
+  other = sit_down()
+  hold(other, outer, 1.0)
+  press_change(one, "Solo")
+  make_bare(one)
+  press_serve(one)
+  other.pointer_up()
+  one.reload()
+  for tab in [one, other] { expect card(tab) == "Solo, par 1, 0 turns, best –" }
+}
+
+test "tabs share a change, and removing its plate in one ends it in the other" {
+  set_time_limit(240s)
+  one = with_solo()
+  other = sit_down()
+  enter_kitchen(other)
+  press_change(one, "Solo")
+  expect heading(other) == "Changing Solo"
+  remove(other, "Solo")
+  expect heading(one) == "The Kitchen" and draft(one) == solo
+}
+
+test "a change that's called off does nothing, and two tabs that serve it at once make it once" {
+  set_time_limit(300s)
+  one = with_solo()
+  serve(one, pair, "Pair")
+  set_draft(one, write_plate(dishes[14].puzzle.plate), name: "Slow", original: solo)
+  enter_kitchen(one)
+  one.click("Serve")
+  expect news(one) == tasting
+  one.click("Back to table")
+  wait(3s)
+  expect cards(one) == ["Pair, par 4", "Solo, par 2"]
+
+  other = sit_down()
+  for tab in [one, other] { enter_kitchen(tab) }
+  for tab in [one, other] { tab.click("Serve") }
+  expect becomes_true(9s, () => news(one) != tasting and news(other) != tasting)
+  for tab in [one, other] { expect cards(tab) == ["Pair, par 4", "Slow, par 6"] }
+}
+
+test "a draft that was saved before plates could be changed is an ordinary one" {
+  set_time_limit(120s)
+  tab = with_solo()
+  tab.store(:local, "noodles-draft", `{"name":"Solo","plate":"` + code_of(draft_of(bare)) + `"}`)
+  tab.reload()
+  enter_kitchen(tab)
+  expect heading(tab) == "The Kitchen"
+  press_serve(tab)
+  expect cards(tab) == ["Solo, par 1", "Solo, par 2"]
+}
