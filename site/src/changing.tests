@@ -1,10 +1,10 @@
 // Changing a plate that's been served.
-import test_tabs { BrowserTab, css }
+import test_tabs { BrowserTab, css, open_blank_tab }
 import ./cook {
   all_stored, card, cards, cook, della_casa, draft, enter_kitchen, heading, lay, link_to, make_bare,
   open_link, press_change, press_serve, remove, serve, start_afresh, with_solo,
 }
-import ./player { inner, news, order, outer, party, sit_down, twist }
+import ./player { inner, news, order, outer, party, press_all, sit_down, twist }
 import ./rules/helpers { bare, pair, solo }
 
 with test_tabs
@@ -226,4 +226,38 @@ test "an earlier link still opens the old plate, with its own score and game" {
   open_link(tab, earlier)
   expect cards(tab)
     == [if has_played { "Solo, par 2, 1 turns, best 2" } else { "Solo, par 2" }, "Bare, par 1"]
+}
+
+test "a plate can be changed by the keys alone" {
+  set_time_limit(240s)
+  tab = with_solo()
+  tab.press_in("Menu", "enter")
+  press_all(tab, "tab enter")
+  expect heading(tab) == "Changing Solo"
+  press_all(tab, "n z backspace")
+  tab.press_in("Serve", "enter")
+  expect cards(tab) == ["Solo, par 1"]
+}
+
+test "a plate with the longest name can be changed by touch, and fits a phone" {
+  set_time_limit(240s)
+  name = each("🍝", "W").repeat(30)
+  tab = open_blank_tab()
+  tab.add_touch_screen()
+  tab.resize(390, 740)
+  open_link(tab, link_to(solo, name))
+  tab.tap("Menu")
+  expect not tab.overflows_horizontally(css(".menu"))
+  tab.tap("Change")
+  expect heading(tab) == "Changing {name}"
+  for part in ["html", ".kitchen"] { expect not tab.overflows_horizontally(css(part)) }
+  tab.tap("Gap")
+  tab.tap("Serve")
+  expect card(tab) == "{name}, par 1, 0 turns, best –"
+}
+
+test "the help explains Change" {
+  tab = sit_down()
+  tab.click("How to play")
+  expect tab.has_text(css(".help"), "“Change”, under a plate on the menu, makes it your draft.")
 }

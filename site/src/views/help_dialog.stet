@@ -45,9 +45,15 @@ pub view HelpDialog(on.close) {
         "stars don't count toward the 60."
       </li>
       <li>
+        <b>"Change. "</b>
+        "“Change”, under a plate on the menu, makes it your draft. Serve then puts it in the old one's "
+        "place. A new name keeps its score and its game, while other tiles or seats have their own. To "
+        "leave the plate as it is, undo the Change or start afresh."
+      </li>
+      <li>
         <b>"Share. "</b>
         "“Copy link” gives an address that serves the same plate to a friend. It has the name and "
-        "the starting plate, and no recipe or score."
+        "the starting plate, and no recipe or score. Changing the plate later doesn't change the link."
       </li>
     </ol>
     <h3>"Keys in the kitchen"</h3>
