@@ -39,6 +39,11 @@ claim never uses Storage.set except [
 claim before shelf.remove(_) { dialog.confirm returned true }
 claim before scores.forget(_) { dialog.confirm returned true }
 
+// Otherwise a plate stays as it is until a Serve succeeds, so no edit, refusal or link changes it.
+claim never uses shelf.store except [shelf.add, shelf.change, shelf.remove]
+claim never uses shelf.change except [kitchen.serve]
+claim before shelf.change(_, _) { house.taste returned :served(_) }
+
 type Popup = menu | help
 
 var popup: Popup? = none

@@ -131,6 +131,18 @@ test "a change that's called off does nothing, and two tabs that serve it at onc
   for tab in [one, other] { expect cards(tab) == ["Pair, par 4", "Slow, par 6"] }
 }
 
+test "a tab that slept through an edit doesn't lose it when a link brings a removed plate back" {
+  set_time_limit(120s)
+  tab = with_solo()
+  set_draft(tab, pair, name: "Newer")
+  newer = tab.stored(:local, "noodles-draft")
+  press_change(tab, "Solo")
+  remove(tab, "Solo")
+  tab.store(:local, "noodles-draft", newer, is_heard: false)
+  open_link(tab, link_to(solo, "Solo"))
+  expect cards(tab) == ["Solo, par 2"] and draft(tab) == pair
+}
+
 test "a draft that was saved before plates could be changed is an ordinary one" {
   set_time_limit(120s)
   tab = with_solo()

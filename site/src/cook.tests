@@ -73,7 +73,12 @@ pub fn draft(tab: BrowserTab) -> Text? {
 
 // Puts a whole draft in the kitchen, as another tab might, which is much quicker than cooking it.
 pub fn set_draft(tab: BrowserTab, text: Str, name: Str = "", original: Str? = none) {
-  saved = Saved { name, plate: code_of(draft_of(text)), original: original.map(it => id_of(draft_of(it))) }
+  saved = Saved {
+    name,
+    plate: code_of(draft_of(text)),
+    original: original.map(it => id_of(draft_of(it))),
+  }
+
   tab.store(:local, "noodles-draft", json.encode(saved))
 }
 

@@ -1,4 +1,4 @@
-// Serves, changes and removes the plates of Della Casa.
+// Serves and removes the plates of Della Casa.
 import widgets/dialog
 import ../rules/game { Game }
 import ../rules/homemade { Homemade, id_of, is_homemade }
@@ -25,14 +25,12 @@ pub fn taste(offer: Offer) -> Outcome {
   }
 }
 
-// A changed plate is given the id of its original.
-pub fn put_on_table(made: Homemade, original: Text? = none) {
+pub fn put_on_table(made: Homemade) {
   // A change that ended when its plate was removed doesn't start again when that comes back.
   if shelf.find(made.id()) is none { kitchen.end_change(made.id()) }
 
   hands.drop()
-  shelved = if original is some(id) { shelf.change(id, made) } else { shelf.add(made) }
-  session.serve(shelved.dish())
+  session.serve(shelf.add(made).dish())
 }
 
 pub action ask_to_remove(made: Homemade) {

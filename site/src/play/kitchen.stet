@@ -68,8 +68,14 @@ pub action serve() {
     :refused(reason) => @refusal = reason
     :served(made) => {
       original = copy @saved.value.original
-      house.put_on_table(made.named(offer.name), original: original)
-      if original is some(id) { end_change(id) }
+      if original is some(id) {
+        // A tasting gives a plate that's already there under its old name.
+        shelf.change(id, made.named(offer.name))
+        end_change(id)
+        end_change(made.id())
+      }
+
+      house.put_on_table(made)
       @is_open = false
     }
   }
@@ -131,7 +137,9 @@ pub fn lay(tile: Tile) {
   save(@typed_name, next, @saved.value.original)
 }
 
-pub fn rename(typed: Str) { save(fitted(typed), @draft, @saved.value.original, is_typing: true) }
+pub fn rename(typed: Str) {
+  save(fitted(typed), @draft, @saved.value.original, is_typing: true)
+}
 
 pub fn start_afresh(fresh: Draft) { save("", fresh, none) }
 

@@ -45,17 +45,19 @@ pub fn add(made: Homemade) -> Homemade {
   read_again()
   @casa.add(made)
   save(made.id())
+  find(made.id()) else panic("it has just been shelved")
 }
 
-// If the original has been removed meanwhile, this is a plate like any other.
-pub fn change(original: Str, made: Homemade) -> Homemade {
+// This does nothing if the original has been removed.
+pub fn change(original: Str, made: Homemade) {
   read_again()
-  if find(original) is none { @casa.add(made) } else { @casa.change(original, made) }
+  if find(original) is none { return }
+  @casa.change(original, made)
   save(made.id())
 }
 
 // A plate that storage has no room for lasts for this visit, and the next has its originals.
-fn save(id: Str) -> Homemade {
+fn save(id: Str) {
   // No original is erased until the plate that replaces it has been saved.
   claim before erase(_) { store returned true }
 
@@ -71,8 +73,6 @@ fn save(id: Str) -> Homemade {
 
     @casa.mark_saved(id)
   }
-
-  plate.made
 }
 
 pub fn remove(made: Homemade) {
@@ -84,7 +84,7 @@ pub fn remove(made: Homemade) {
 fn erase(draft: Draft) { _ = store(draft, none) }
 
 fn store(draft: Draft, text: Str?) -> Bool {
-  // Saving or removing a plate can't touch another, or any score or game.
+  // This can't touch any other plate, or any score or game.
   claim before Storage.set(_, written, _) { written == "noodles-plate/{code_of(draft)}" }
 
   // What's there already needs no room.
