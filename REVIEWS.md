@@ -70,3 +70,76 @@ I saw each of these. They look deliberate, or README.md allows them, but they co
   name it "Trio", and Undo. The name is "Solo", and not "Duo".
 - **Should the page open on the old plate after an unsaved change?** With storage really full, change
   Solo to Bare, Serve, and reload. Solo is on the menu as it was, but Table for Two is on the table.
+
+## 2027-01-09, again, at 27597b6
+
+Three more small bugs, and again none in the puzzle's own rules. The code is as the review above found
+it, so its bugs and questions still stand. Solo is the plate above, and each case starts with nothing
+saved.
+
+### What I tried
+
+It was the released page in Chromium, and I looked mostly at what that review doesn't list.
+
+- The picture: 8,500 points on the noodles of 61 random plates, through 194 dragged twists, beside a
+  model written for this review. Each had the right place and color.
+- 6,000 random steps with the animations on: the mouse, up to three fingers, keys, dialogs, links and a
+  second tab, all mixed. Nothing panicked.
+- 70 random plates of four rings and four diners. No tasting took over 6 seconds, or 300 MB of heap. A
+  copy of each of the twenty dishes was served with that dish's par.
+- 25 removals of a plate that's on two tabs' tables, so that both save at once. No score went wrong.
+- Keys inside dialogs, with modifiers and held down, and names typed through an input method.
+- Copy link on plain http and with the clipboard refused, and the special in four time zones.
+- Dark mode, forced colors, phones of 320 to 390 px and one on its side, and a graphics reset.
+- When tones start, by mouse and by touch, and that Mute stops them.
+- Not tried: other browsers, a real phone, a real screen reader, and listening.
+
+### Bugs, worst first
+
+**1. Undo brings back a change that another tab's removal ended, and Serve then replaces the plate.**
+- Input: have Solo, and open a second tab. In the first, press Change under Solo, make its first outer
+  tile a gap, name it "Other", and start afresh. In the second, remove Solo, open Solo's link, and
+  finish it in 2. In the first, press Undo, and Serve.
+- Right: an ordinary draft after Undo, and then Other and Solo in Della Casa. README.md says that Undo
+  "doesn't bring back a change that a Serve or a removal ended, and nor does the plate's link". The
+  same steps in one tab do give both plates.
+- Seen: after Undo the kitchen says "Changing Solo". After Serve there's only Other, with no stars, and
+  Solo is gone from the menu.
+
+**2. The plate vanishes when the browser resets its graphics.**
+- Input: open the page with the canvas drawn by the GPU, and restart the GPU process. I used DevTools'
+  `Browser.crashGpuProcess`, with a software GPU. It stands in for a driver's reset, or a phone that
+  takes back a hidden browser's graphics. The canvas gets `contextlost`, and then `contextrestored`.
+- Right: the plate is there again, once the browser has restored the canvas.
+- Seen: a bare tablecloth beside the card, with no plate or diners, still so 8 seconds later. It came
+  back at the next arrow key. In the kitchen, the draft and all 26 tile buttons are blank. A tap on
+  the unseen draft brings it back, but the buttons stayed blank until I chose another slice. Nothing is
+  lost.
+
+**3. On a 320 px phone, Copy link sticks out of the card.** This is only looks.
+- Input: have Solo on the table, in a window of 320 by 700.
+- Right: the buttons are inside the card, as they are at 344 px and wider.
+- Seen: the button ends 6 px past the card's edge, over the tablecloth.
+
+### For the owner to decide
+
+I saw each of these. README.md allows them or is silent, but they could hurt a player.
+
+- **Should the chef doubt a plate on which nobody has eaten?** On The Last Noodle, from the rim inward,
+  twist the rings by 2, -1, -1 and 1, and press Hint: "The chef can't tell if this can still be
+  finished." It can, by twisting back and following the recipe. On a homemade plate of par 7, one twist
+  was enough.
+- **Should the biggest plates be this hard to serve?** Of those 70 full plates of four rings and four
+  diners, 39 were refused after a search of 3 to 6 seconds. I put four of them in the kitchen, and each
+  got "The chef can't tell if this can be finished." A cook who knows a way has no means to show it.
+- **Should a second Serve keep a new name?** Change Solo, name it "Duo", and Serve. Press "Cook a plate",
+  name it "Trio", and Serve. The plate is still Duo, and nothing says that the name was dropped.
+- **Should a link survive the punctuation after it?** With a "." or a ")" at its end, as when it's
+  copied out of a sentence, a whole link is refused. It's taken out of the address too, so it can't be
+  mended there.
+- **Should reduced motion silence the slurp?** With that setting, a twist that feeds someone makes only
+  the ticks of the ring.
+- **Should the notice of full storage cover Serve?** On a 390 by 844 phone, it lies over nearly all of
+  the kitchen's Undo, Start afresh and Serve.
+- **Should a screen reader be told more?** The picture is just "A plate of noodles with 2 rings", and
+  Down changes no words to say which ring it chose.
