@@ -1,7 +1,10 @@
 // Best scores and the last dish, when some of what's saved is damaged.
+import json
+import random
 import test_tabs { BrowserTab, css }
 import ./cook { card }
 import ./player { best, inner, order, outer, sit_down, twist }
+import ./rules/menu { dishes }
 
 with test_tabs
 
@@ -49,4 +52,49 @@ test "the next finished game replaces a damaged best, even one that the tab slep
   expect best(tab) == "3"
   order(tab, "Bella Notte")
   expect best(tab) == "7"
+}
+
+// JSON of every kind, none of which is a whole number or a dish.
+const damage: List<Text> = [
+  "9.5", "-0.25", "95e-1", "1e999", `"9"`, `""`, `"\ud83c"`, "true", "null", "[]", "[9]", "\{}",
+  `{"Table for Two":9}`, `{"a":1,"a":2}`, "[".repeat(200) + "]".repeat(200),
+]
+
+test "whatever else is damaged, each sound score shows, and outlasts a save" {
+  set_time_limit(300s)
+  var rng = random.new(1)
+  tab = open_with("\{}")
+  for harm in damage {
+    // Each dish has a sound score, a damaged one or none.
+    var members = List<Text>(), bests = List<Int?>()
+    for dish in dishes {
+      (roll, turns) = (rng.below(3), dish.puzzle.par() + rng.below(5))
+      bests.push(if roll == 0 { turns } else { none })
+      if roll < 2 {
+        members.push(json.quote(dish.id) + if roll == 0 { ":{turns}" } else { ":{harm}" })
+      }
+    }
+
+    last = if rng.below(3) == 0 { none } else { some(rng.below(dishes.size)) }
+    last_dish = last.map(i => json.quote(dishes[i].id)) else harm
+    rng.shuffle(edit members)
+    tab.store(
+      :local,
+      "noodles",
+      `{"last_dish":` + last_dish + `,"fewest_turns":{` + members.join(",") + "}}",
+    )
+
+    stars =
+      List.filled_by(dishes.size, i => bests[i].map(turns => dishes[i].puzzle.stars(turns)) else 0)
+    var on_table = last else 0
+    for _ in 0..2 {
+      tab.reload()
+      expect tab.texts(css(".order h2")) == [dishes[on_table].name]
+      expect best(tab) == (bests[on_table].map(turns => "{turns}") else "–")
+      tab.click("Menu")
+      expect tab.is_visible("{stars.sum()} of 60 stars")
+      on_table = rng.below(dishes.size)
+      tab.click(css(".dish .name", text: dishes[on_table].name))
+    }
+  }
 }
