@@ -54,10 +54,24 @@ test "the next finished game replaces a damaged best, even one that the tab slep
   expect best(tab) == "7"
 }
 
-// JSON of every kind, none of which is a whole number or a dish.
+// Values of every kind, none of which is a whole number or a dish.
 const damage: List<Text> = [
-  "9.5", "-0.25", "95e-1", "1e999", `"9"`, `""`, `"\ud83c"`, "true", "null", "[]", "[9]", "\{}",
-  `{"Table for Two":9}`, `{"a":1,"a":2}`, "[".repeat(200) + "]".repeat(200),
+  "9.5",
+  "-0.25",
+  "95e-1",
+  "1e999",
+  "NaN",
+  `"9"`,
+  `""`,
+  `"\ud83c"`,
+  "true",
+  "null",
+  "[]",
+  "[9]",
+  "\{}",
+  `{"Table for Two":9}`,
+  `{"a":1,"a":2}`,
+  "[".repeat(200) + "]".repeat(200),
 ]
 
 test "whatever else is damaged, each sound score shows, and outlasts a save" {

@@ -10,7 +10,23 @@ import ./shelf
 data Saved { fewest_turns: Map<Text, Int> = Map(), last_dish: Text = "" }
 Saved is Json
 
-live saved = storage.slot("noodles", Saved {})
+fn read_saved(text: Str) -> Saved? {
+  if json.try_decode<Saved>(text) is some(sound) { return sound }
+
+  // Each score is read by itself, and so is the last dish, so that damage to one costs no other.
+  options = json.Options { allow_duplicates: true, keep_deeper_raw: true }
+  record = json.parse_with(json.make_strict(text, :null), options) catch _ { return none }
+
+  var fewest_turns = Map<Text, Int>()
+  for score in record.at("fewest_turns").as_object() else json.no_members {
+    turns = score.value.decimal(Int.min_value(), Int.max_value(), 0) catch _ { continue }
+    fewest_turns[score.name] = turns
+  }
+
+  Saved { fewest_turns, last_dish: record.at("last_dish").as_text() else "" }
+}
+
+live saved = storage.slot("noodles", Saved {}, from_text: read_saved)
 
 pub live total_stars = dishes.sum(dish => stars_for(dish))
 
