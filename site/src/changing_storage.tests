@@ -1,8 +1,8 @@
 // Changing a plate when storage is full, or shared with another tab.
-import test_tabs { becomes_true, wait }
+import test_tabs { BrowserTab, becomes_true, wait }
 import ./cook {
-  card, cards, draft, enter_kitchen, heading, lay, link_to, make_bare, notice, open_link,
-  press_change, press_serve, remove, serve, set_draft, tasting, with_solo,
+  all_stored, card, cards, draft, enter_kitchen, heading, lay, link_to, make_bare, notice,
+  open_link, press_change, press_serve, remove, serve, set_draft, tasting, with_solo,
 }
 import ./player { hold, inner, news, order, outer, sit_down, twist }
 import ./rules/code { code_of }
@@ -13,23 +13,98 @@ import ./rules/notation { write_plate }
 with test_tabs
 
 const warning = "Storage is full, so this plate lasts only for this visit."
+const refusal = "Storage is full, so this change can't be saved."
 
-test "when storage is full, a change lasts for this visit" {
+fn serve_solo_as_bare(tab: BrowserTab) {
+  press_change(tab, "Solo")
+  make_bare(tab)
+  tab.type("Name", "Bare")
+  press_serve(tab)
+}
+
+test "a change that can't be saved is refused, so another tab's change leaves just one plate" {
+  set_time_limit(240s)
+  (one, other) = (with_solo(), sit_down())
+  one.set_storage_full(true)
+  serve_solo_as_bare(one)
+  expect news(one) == refusal and heading(one) == "Changing Solo" and one.value("Name") == "Bare"
+  for tab in [one, other] { expect cards(tab) == ["Solo, par 2"] }
+
+  one.set_storage_full(false)
+  press_change(other, "Solo")
+  lay(other, 0, outer, ".")
+  other.type("Name", "Other")
+  press_serve(other)
+  for _ in 0..2 {
+    for tab in [one, other] {
+      expect cards(tab) == ["Other, par 1"]
+      tab.reload()
+    }
+  }
+}
+
+test "a refused change costs nothing, and is served once there's room" {
+  set_time_limit(240s)
+  tab = with_solo()
+  twist(tab, inner, 4.0)
+  twist(tab, outer, 6.0)
+  tab.click("Restart")
+  twist(tab, inner, 1.0)
+  stored = all_stored(tab).filter(entry => entry.0 != "noodles-draft")
+  tab.set_storage_full(true)
+  serve_solo_as_bare(tab)
+  expect news(tab) == refusal
+  expect all_stored(tab).filter(entry => entry.0 != "noodles-draft") == stored
+  tab.click("Back to table")
+  expect card(tab) == "Solo, par 2, 1 turns, best 2" and notice(tab) == ""
+
+  has_room = each(true, false)
+  if has_room {
+    tab.set_storage_full(false)
+    enter_kitchen(tab)
+    press_serve(tab)
+  } else {
+    open_link(tab, link_to(solo, "Solo"))
+    remove(tab, "Solo")
+  }
+
+  for _ in 0..2 {
+    expect cards(tab).join("; ") == if has_room { "Bare, par 1" } else { "" }
+    tab.reload()
+  }
+}
+
+test "a new name needs room too, and the tasting's own refusals come first" {
   set_time_limit(240s)
   tab = with_solo()
   tab.set_storage_full(true)
   press_change(tab, "Solo")
-  is_new_name = each(false, true)
-  if is_new_name { tab.type("Name", "Duo") } else { make_bare(tab) }
+  tab.type("Name", "Solo Again")
+  lay(tab, 2, outer, "─")
   press_serve(tab)
-  expect cards(tab) == [if is_new_name { "Duo, par 2" } else { "Solo, par 1" }]
-  expect notice(tab) == warning
-  enter_kitchen(tab)
-  expect heading(tab) == "The Kitchen"
-  expect tab.value("Name") == if is_new_name { "Duo" } else { "Solo" }
+  expect news(tab) == "Nobody could finish this plate."
+  tab.click("Undo")
+  press_serve(tab)
+  expect news(tab) == refusal and cards(tab) == ["Solo, par 2"]
+}
+
+test "a plate that was never saved can be changed, unless it would merge with a saved one" {
+  set_time_limit(240s)
+  tab = sit_down()
+  tab.set_reduced_motion(true)
+  is_bare_saved = each(false, true)
+  if is_bare_saved { serve(tab, bare, "Saved") }
+  tab.set_storage_full(true)
+  open_link(tab, link_to(solo, "Solo"))
+  serve_solo_as_bare(tab)
+  if is_bare_saved {
+    expect news(tab) == refusal and cards(tab) == ["Solo, par 2", "Saved, par 1"]
+  } else {
+    expect notice(tab) == warning and cards(tab) == ["Bare, par 1"]
+  }
 
   tab.reload()
-  expect cards(tab) == ["Solo, par 2"] and notice(tab) == ""
+  expect cards(tab).join("; ") == if is_bare_saved { "Saved, par 1" } else { "" }
 }
 
 test "a change of nothing needs no room" {
@@ -39,38 +114,6 @@ test "a change of nothing needs no room" {
   press_change(tab, "Solo")
   press_serve(tab)
   expect cards(tab) == ["Solo, par 2"] and notice(tab) == ""
-}
-
-test "the next visit never has both a plate and its unsaved change, whatever is done once there's room" {
-  set_time_limit(300s)
-  tab = with_solo()
-  tab.set_storage_full(true)
-  press_change(tab, "Solo")
-  make_bare(tab)
-  tab.type("Name", "Bare")
-  press_serve(tab)
-  tab.set_storage_full(false)
-
-  way = each("serve", "change", "remove", "link")
-  match way {
-    "serve" | "change" => {
-      if way == "serve" { enter_kitchen(tab) } else { press_change(tab, "Bare") }
-      press_serve(tab)
-      expect notice(tab) == ""
-    }
-    "remove" => remove(tab, "Bare")
-    else => {
-      open_link(tab, link_to(solo, "Sloo"))
-      expect cards(tab) == ["Sloo, par 2", "Bare, par 1"]
-    }
-  }
-
-  tab.reload()
-  expect cards(tab).join("; ") == match way {
-    "remove" => ""
-    "link" => "Solo, par 2"
-    else => "Bare, par 1"
-  }
 }
 
 test "another tab's table gets the new name, and keeps its own game" {
