@@ -25,6 +25,9 @@ pub fn Casa.is_covered(self, id: Str) -> Bool {
 
 // Takes in what storage has now.
 pub fn Casa.catch_up(edit self, take saved: Map<Text, Shelved>) {
+  // A tab lists each saved plate just as storage has it, so tabs can't differ over what it became.
+  claim every id, plate in old saved { @plates.get(id) == plate and not @unsaved.has(id) }
+
   // If another tab has saved or removed a plate that this one couldn't save, that stands.
   overtaken = @unsaved.keys().filter(id => saved.has(id) != @is_covered(id))
   @unsaved.retain((id, _) => not overtaken.has(id))
