@@ -70,7 +70,11 @@ pub action serve() {
       original = copy @saved.value.original
       if original is some(id) {
         // A tasting gives a plate that's already there under its old name.
-        shelf.change(id, made.named(offer.name))
+        if not shelf.change(id, made.named(offer.name)) {
+          @refusal = :no_room
+          return
+        }
+
         end_change(id)
         end_change(made.id())
       }

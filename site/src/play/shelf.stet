@@ -40,44 +40,35 @@ pub fn in_place(number: Size?) -> Homemade? {
 
 pub fn is_unsaved(id: Str) -> Bool { @casa.unsaved.has(id) }
 
-// Returns the plate as the shelf has it, which may be under another name.
+// Returns the plate as the shelf has it, which may be under another name. If storage has no room
+// for it, it lasts for this visit.
 pub fn add(made: Homemade) -> Homemade {
   read_again()
   @casa.add(made)
-  save(made.id())
-  find(made.id()) else panic("it has just been shelved")
+  plate = entry(made.id()) else panic("it has just been shelved")
+  if is_unsaved(made.id()) and store(made.offer.draft, write_shelved(plate)) {
+    @casa.mark_saved(made.id())
+  }
+
+  plate.made
 }
 
-// This does nothing if the original has been removed.
-pub fn change(original: Str, made: Homemade) {
-  read_again()
-  if find(original) is none { return }
-  @casa.change(original, made)
-  save(made.id())
-}
-
-// A plate that storage has no room for lasts for this visit, and the next has its originals.
-fn save(id: Str) {
-  // No original is erased until the plate that replaces it has been saved.
+// Returns false if the change is refused for want of room. If the original has been removed,
+// there's nothing to do.
+pub fn change(original: Str, made: Homemade) -> Bool {
+  // The original isn't erased until the plate that replaces it has been saved.
   claim before erase(_) { store returned true }
 
-  plate = copy @casa.plates.get(id) else panic("it has just been shelved")
-  (draft, originals) = (plate.made.offer.draft, @casa.saved_as(id))
-
-  // Its key may still hold the original of some other change.
-  is_key_taken = @casa.is_covered(id) and not originals.has(draft)
-  if is_unsaved(id) and not is_key_taken and store(draft, write_shelved(plate)) {
-    for original in originals {
-      if original != draft { erase(original) }
-    }
-
-    @casa.mark_saved(id)
-  }
+  read_again()
+  earlier = entry(original) else return true
+  is_stored = store(made.offer.draft, write_shelved(Shelved { ..earlier, made }))
+  if is_stored and original != made.id() { erase(earlier.made.offer.draft) }
+  @casa.change(original, made, is_stored)
 }
 
 pub fn remove(made: Homemade) {
   read_again()
-  for draft in @casa.saved_as(made.id()) { erase(draft) }
+  erase(made.offer.draft)
   @casa.remove(made.id())
 }
 

@@ -1,39 +1,26 @@
-// The plates of Della Casa as one tab has them, with those that storage had no room for.
-import ./draft { Draft }
-import ./homemade { Homemade, id_of }
+// The plates of Della Casa as one tab has them, with the new ones that storage had no room for.
+import ./homemade { Homemade }
 import ./shelving { Shelved }
 
 // These are both by their dishes' ids.
-pub type Casa {
-  pub readonly plates: Map<Text, Shelved>,
-  // A changed plate that isn't saved stands in for the saved ones that it was made from.
-  pub readonly unsaved: Map<Text, List<Draft>>,
-}
+pub type Casa { pub readonly plates: Map<Text, Shelved>, pub readonly unsaved: Set<Text> }
 
-pub fn Casa.new(take saved: Map<Text, Shelved>) -> Casa { Casa { plates: saved, unsaved: Map() } }
+pub fn Casa.new(take saved: Map<Text, Shelved>) -> Casa { Casa { plates: saved, unsaved: Set() } }
 
-// The saved plates that the next visit would have for this one.
-pub fn Casa.saved_as(self, id: Str) -> List<Draft> {
-  if @unsaved.get(id) is some(originals) { return originals }
-  if @plates.get(id) is some(plate) { [plate.made.offer.draft] } else { [] }
-}
-
-// Whether what's saved under this id has a plate standing in for it.
-pub fn Casa.is_covered(self, id: Str) -> Bool {
-  @unsaved.any((_, originals) => originals.any(draft => id_of(draft) == id))
-}
+pub fn Casa.is_saved(self, id: Str) -> Bool { @plates.has(id) and not @unsaved.has(id) }
 
 // Takes in what storage has now.
 pub fn Casa.catch_up(edit self, take saved: Map<Text, Shelved>) {
   // A tab lists each saved plate just as storage has it, so tabs can't differ over what it became.
   claim every id, plate in old saved { @plates.get(id) == plate and not @unsaved.has(id) }
 
-  // If another tab has saved or removed a plate that this one couldn't save, that stands.
-  overtaken = @unsaved.keys().filter(id => saved.has(id) != @is_covered(id))
-  @unsaved.retain((id, _) => not overtaken.has(id))
-  for _, edit originals in @unsaved { originals.retain(draft => saved.has(id_of(draft))) }
+  // Besides those, it has just the plates that it couldn't save.
+  claim every id: Text {
+    (old saved).has(id)
+      or @plates.get(id) == if (old @unsaved).has(id) { (old @plates).get(id) } else { none }
+  }
 
-  saved.retain((id, _) => not @is_covered(id))
+  @unsaved.retain(id => not saved.has(id))
   for id, plate in @plates {
     if @unsaved.has(id) { saved[id] = plate }
   }
@@ -49,17 +36,24 @@ pub fn Casa.add(edit self, made: Homemade) {
   if @plates.has(made.id()) { return }
   number = (@plates.map((_, plate) => plate.number).max() else 0).plus_capped(1)
   @plates[made.id()] = Shelved { made, number }
-  @unsaved[made.id()] = []
+  @unsaved.add(made.id())
 }
 
 // Puts a changed plate in its original's place. If another has the same tiles and seats, they
-// merge.
-pub fn Casa.change(edit self, original: Str, made: Homemade) {
+// merge. It returns false, and does nothing, if a saved plate would be altered for this visit
+// alone.
+pub fn Casa.change(edit self, original: Str, made: Homemade, is_stored: Bool) -> Bool {
   require @plates.has(original)
-  claim @plates.get(made.id()) is some(plate)
-    and plate.made == made
-    and plate.number == (old @plates).get(original)?.number
-  claim original == made.id() or not @plates.has(original)
+  claim result == (is_stored or not (old @is_saved(original) or old @is_saved(made.id())))
+  claim if not result { identical(self, old self) }
+  claim if result {
+    @plates.get(made.id()) is some(plate)
+      and plate.made == made
+      and plate.number == (old @plates).get(original)?.number
+      and @is_saved(made.id()) == is_stored
+      and (original == made.id() or not @plates.has(original))
+  }
+
   claim every id: Text {
     id == original or id == made.id() or @plates.get(id) == (old @plates).get(id)
   }
@@ -67,12 +61,17 @@ pub fn Casa.change(edit self, original: Str, made: Homemade) {
   // Changing a plate never makes Della Casa longer.
   claim @plates.size <= old @plates.size
 
-  var originals = @saved_as(original)
-  if made.id() != original { originals += @saved_as(made.id()) }
+  // Unless storage has the change, each saved plate is as the next visit will find it.
+  claim every id, plate in old @plates {
+    is_stored or (old @unsaved).has(id) or (@plates.get(id) == plate and @is_saved(id))
+  }
+
+  if not is_stored and (@is_saved(original) or @is_saved(made.id())) { return false }
   number = @plates.get(original)?.number else panic("it's on the shelf")
   @remove(original)
   @plates[made.id()] = Shelved { made, number }
-  @unsaved[made.id()] = originals
+  if is_stored { @mark_saved(made.id()) } else { @unsaved.add(made.id()) }
+  true
 }
 
 pub fn Casa.mark_saved(edit self, id: Str) { _ = @unsaved.swap_remove(id) }

@@ -1,4 +1,5 @@
 import ./helpers { bare, draft_of, pair, solo }
+import ./homemade { id_of }
 import ./link { Offer }
 import ./name { name_from }
 import ./search { solve }
@@ -35,47 +36,20 @@ test "an unsaved plate outlasts other tabs' saves, until one of them saves it to
   expect names(casa) == "Theirs Bare"
 }
 
-const solo_then_pair = saved([cooked(solo, "Solo"), cooked(pair, "Pair")])
-
-fn changed(text: Str, name: Str) -> Casa {
-  var casa = Casa(solo_then_pair)
-  casa.change(id_of(draft_of(solo)), cooked(text, name))
-  casa
+test "a changed plate takes its original's place, but only if storage has it" {
+  (text, expected) = each((bare, "New Pair"), (solo, "New Pair"), (pair, "New"))
+  var casa = Casa(saved([cooked(solo, "Solo"), cooked(pair, "Pair")]))
+  expect not casa.change(id_of(draft_of(solo)), cooked(text, "New"), false)
+  expect names(casa) == "Solo Pair"
+  expect casa.change(id_of(draft_of(solo)), cooked(text, "New"), true)
+  expect names(casa) == expected
 }
 
-test "a changed plate takes its original's place, though storage still has that" {
-  (text, expected, originals) = each(
-    (bare, "New* Pair", List.filled(1, solo)),
-    (solo, "New* Pair", List.filled(1, solo)),
-    (pair, "New*", List.filled(1, solo) + [pair]),
-  )
-  var casa = changed(text, "New")
+test "an unsaved plate can be changed with no room, unless it would merge with a saved one" {
+  (text, expected) = each((bare, "Pair New*"), (solo, "Pair New*"), (pair, "Pair Solo*"))
+  var casa = Casa(saved([cooked(pair, "Pair")]))
+  casa.add(cooked(solo, "Solo"))
+  expect casa.change(id_of(draft_of(solo)), cooked(text, "New"), false) == (text != pair)
+  casa.catch_up(saved([cooked(pair, "Pair")]))
   expect names(casa) == expected
-  casa.catch_up(solo_then_pair)
-  expect names(casa) == expected
-  expect casa.saved_as(id_of(draft_of(text))) == originals.map(it => draft_of(it))
-}
-
-test "a plate that's changed twice stands in for the first, even once that's been sent again" {
-  var casa = changed(bare, "Bare")
-  casa.add(cooked(solo, "Sent"))
-  other = solo.replace("│  ─", "─  │")
-  casa.change(id_of(draft_of(bare)), cooked(other, "Other"))
-  casa.catch_up(solo_then_pair)
-  expect names(casa) == "Other* Pair Sent*"
-  expect casa.saved_as(id_of(draft_of(other))) == [draft_of(solo)]
-  expect casa.saved_as(id_of(draft_of(solo))).is_empty()
-}
-
-test "when another tab removes the original, an unsaved name goes too, but unsaved tiles stay" {
-  (text, expected) = each((solo, "Pair"), (bare, "New* Pair"))
-  var casa = changed(text, "New"), left = copy solo_then_pair
-  _ = left.swap_remove(id_of(draft_of(solo)))
-  casa.catch_up(left)
-  expect names(casa) == expected
-
-  // What that tab serves later isn't hidden.
-  left[id_of(draft_of(solo))] = Shelved { made: cooked(solo, "Later"), number: 3 }
-  casa.catch_up(left)
-  expect names(casa) == "{expected} Later"
 }

@@ -13,6 +13,7 @@ pub type Refusal =
   | already_finished(Diner)
   | impossible
   | cannot_tell
+  | no_room
 
 fn has_meatball(plate: Plate, diner: Diner) -> Bool {
   plate.slices.any(tiles => tiles.any(tile => owner_of(tile) == diner))
@@ -35,7 +36,7 @@ fn sitter(plate: Plate, seat: Slice) -> Diner { plate.seats[seat] else panic("a 
 pub fn flaw_in(plate: Plate) -> Refusal? {
   spec is_matched = every diner: Diner { plate.seats.has(diner) == has_meatball(plate, diner) }
   claim (result is none) == (not plate.is_everyone_fed() and is_matched and is_at_rest(plate))
-  claim result is not some(:impossible | :cannot_tell)
+  claim result is not some(:impossible | :cannot_tell | :no_room)
 
   if plate.is_everyone_fed() { return :nobody_seated }
   for diner in Diner.all {
