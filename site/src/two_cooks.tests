@@ -1,7 +1,9 @@
 // Two tabs add, change and remove plates at random, beside a plain model of Della Casa.
 import random
 import test_tabs { BrowserTab, css }
-import ./cook { lay, link_to, open_link, press_change, press_serve, remove }
+import ./cook {
+  enter_kitchen, heading, lay, link_to, open_link, press_change, press_serve, remove, start_afresh,
+}
 import ./player { news, outer, sit_down }
 import ./rules/helpers { solo }
 
@@ -90,5 +92,54 @@ test "a tab lists the saved plates and its own new ones, however storage fills a
     for i, one in tabs {
       expect listed(one) == [0, 1, 2].filter_map(it => model.name(i, it)).sorted()
     }
+  }
+}
+
+// One of the drafts that Undo goes back through, with the plate that it's a change of.
+type Step { name: Text = "", changing: Int? = none }
+
+test "the kitchen is changing a plate only if that has been on the menu ever since Change" {
+  set_time_limit(600s)
+  var rng = random.new(each(1, 2)), model = Model {}, steps: List<Step> = [Step {}]
+  tabs = two_tabs()
+  tab = tabs[0]
+  enter_kitchen(tab)
+  for count in 0..40 {
+    if rng.below(6) == 0 {
+      model.is_full = not model.is_full
+      for one in tabs { one.set_storage_full(model.is_full) }
+    }
+
+    // Mostly it's the other tab that removes a plate, and the same plate, so that the steps
+    // overlap.
+    (cook, plate, roll) = (min(rng.below(4), 1), min(rng.below(4), 1), rng.below(8))
+    latest = copy steps[steps.size - 1]
+    if roll < 2 and model.name(0, plate) is some(name) {
+      press_change(tab, name)
+      if latest.name != name { steps.push(Step { name, changing: plate }) }
+    } else if roll < 4 and latest.name != "" {
+      start_afresh(tab, "Empty, with 2 rings")
+      steps.push(Step {})
+    } else if 4 <= roll < 6 and steps.size > 1 {
+      tab.click("Undo")
+      _ = steps.pop()
+    } else {
+      if model.name(cook, plate) is some(name) {
+        remove(tabs[cook], name)
+        model.remove(cook, plate)
+        for edit step in steps {
+          if step.changing == plate and model.name(0, plate) is none { step.changing = none }
+        }
+      }
+
+      open_link(tabs[cook], link_for(plate, "Plate {count}"))
+      model.put(cook, plate, "Plate {count}")
+      if cook == 0 { enter_kitchen(tab) }
+    }
+
+    step = steps[steps.size - 1]
+    changing = if step.changing is some(it) { model.name(0, it) } else { none }
+    expect heading(tab) == (changing.map(name => "Changing {name}") else "The Kitchen")
+    expect tab.value("Name") == step.name and tab.is_enabled("Undo") == (steps.size > 1)
   }
 }
