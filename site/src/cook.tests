@@ -9,6 +9,7 @@ import ./rules/homemade { id_of }
 import ./rules/link { Offer, write_link }
 import ./rules/name { name_from }
 import ./rules/notation { read_tile, write_plate }
+import ./rules/shelving { read_shelved }
 
 const seats = 470.0
 
@@ -62,7 +63,7 @@ pub fn make_bare(tab: BrowserTab) {
 // What a screen reader is told of the place or the seat that's chosen.
 pub fn chosen(tab: BrowserTab) -> Text { tab.texts(css("#spot")).join("") }
 
-data Saved { name: Text, plate: Text, original: Text? = none }
+data Saved { name: Text, plate: Text, original: Text? = none, stamp: Text = "" }
 Saved is json.Json
 
 // The draft that's in storage, written as in rules/notation.stet.
@@ -71,12 +72,20 @@ pub fn draft(tab: BrowserTab) -> Text? {
   write_plate((try read_code(saved.plate)).plate)
 }
 
+pub fn key_of(text: Str) -> Text { "noodles-plate/{code_of(draft_of(text))}" }
+
+fn stamp_of(tab: BrowserTab, text: Str) -> Text {
+  saved = tab.stored(:local, key_of(text)) else panic("it's not saved")
+  read_shelved(code_of(draft_of(text)), saved)?.stamp else panic("it's damaged")
+}
+
 // Puts a whole draft in the kitchen, as another tab might, which is much quicker than cooking it.
 pub fn set_draft(tab: BrowserTab, text: Str, name: Str = "", original: Str? = none) {
   saved = Saved {
     name,
     plate: code_of(draft_of(text)),
     original: original.map(it => id_of(draft_of(it))),
+    stamp: original.map(it => stamp_of(tab, it)) else "",
   }
 
   tab.store(:local, "noodles-draft", json.encode(saved))

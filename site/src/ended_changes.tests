@@ -1,8 +1,8 @@
 // A change that has ended stays ended, whichever tab ended it.
 import test_tabs { BrowserTab }
 import ./cook {
-  cards, draft, enter_kitchen, heading, lay, link_to, open_link, press_change, press_serve, remove,
-  serve, set_draft, start_afresh, with_solo,
+  cards, draft, enter_kitchen, heading, key_of, lay, link_to, open_link, press_change, press_serve,
+  remove, serve, set_draft, start_afresh, with_solo,
 }
 import ./player { inner, outer, sit_down, twist }
 import ./rules/code { code_of }
@@ -11,7 +11,6 @@ import ./rules/helpers { bare, draft_of, solo }
 with test_tabs
 
 const other_plate = solo.replace("─  ─  │", ".  ─  │")
-const solo_key = "noodles-plate/{code_of(draft_of(solo))}"
 
 fn change_solo_to_other(tab: BrowserTab) {
   press_change(tab, "Solo")
@@ -57,13 +56,13 @@ test "nor does a tab that slept through the removal and the link bring the chang
   tab = with_solo()
 
   // This is what another tab would save. It has the same name and place as the plate that follows.
-  sent_again = tab.stored(:local, solo_key)
+  sent_again = tab.stored(:local, key_of(solo))
   remove(tab, "Solo")
   open_link(tab, link_to(solo, "Solo"))
   change_solo_to_other(tab)
   is_undone = each(true, false)
   if is_undone { start_afresh(tab, "Empty, with 2 rings") }
-  tab.store(:local, solo_key, sent_again, is_heard: false)
+  tab.store(:local, key_of(solo), sent_again, is_heard: false)
   if is_undone {
     tab.click("Undo")
     expect heading(tab) == "The Kitchen"
@@ -108,4 +107,32 @@ test "a change of an unsaved plate goes on when another tab saves that plate" {
   expect heading(one) == "Changing Theirs"
   press_serve(one)
   for tab in [one, other] { expect cards(tab) == ["Other, par 1"] }
+}
+
+test "a change that was saved before plates had stamps goes on, until its plate is removed" {
+  set_time_limit(240s)
+  tab = sit_down()
+  tab.store(
+    :local,
+    key_of(solo),
+    `{"name":"Solo","number":1,"recipe":[{"ring":0,"notches":4},{"ring":1,"notches":6}],"checksum":2399273549}`,
+  )
+  (plate, original) = (code_of(draft_of(bare)), code_of(draft_of(solo)))
+  tab.store(
+    :local,
+    "noodles-draft",
+    `{"name":"Bare","plate":"` + plate + `","original":"casa/` + original + `"}`,
+  )
+  tab.reload()
+  is_removed = each(false, true)
+  if is_removed {
+    remove(tab, "Solo")
+    open_link(tab, link_to(solo, "Solo"))
+  }
+
+  enter_kitchen(tab)
+  expect heading(tab) == if is_removed { "The Kitchen" } else { "Changing Solo" }
+  press_serve(tab)
+  expect cards(tab).join("; ")
+    == if is_removed { "Bare, par 1; Solo, par 2" } else { "Bare, par 1" }
 }

@@ -8,7 +8,6 @@ import ../rules/tasting { Outcome, Tasting }
 import ./chef { max_positions, positions_per_frame }
 import ./hands
 import ./kept
-import ./kitchen
 import ./scores
 import ./session
 import ./shelf
@@ -26,9 +25,6 @@ pub fn taste(offer: Offer) -> Outcome {
 }
 
 pub fn put_on_table(made: Homemade) {
-  // A change that ended when its plate was removed doesn't start again when that comes back.
-  if shelf.find(made.id()) is none { kitchen.end_change(made.id()) }
-
   hands.drop()
   session.serve(shelf.add(made).dish())
 }

@@ -3,6 +3,7 @@ import json { Json }
 import storage
 import extra/undo
 import ../picture/layout { Layout, Spot, table_point }
+import ../rules/casa { Original }
 import ../rules/code { code_of, read_code }
 import ../rules/draft { Draft }
 import ../rules/homemade { Homemade }
@@ -14,12 +15,15 @@ import ../rules/tile { Diner, Tile }
 import ./house
 import ./shelf
 
-// The name is kept as it was typed. The original is the id of the plate that's being changed.
-data SavedDraft { name: Text = "", plate: Text = "", original: Text? = none }
+// The name is kept as it was typed. The original and the stamp are those of the plate that's being
+// changed.
+data SavedDraft { name: Text = "", plate: Text = "", original: Text? = none, stamp: Text = "" }
 SavedDraft is Json
 
+fn SavedDraft.change_of(self) -> Original? { Original { id: try @original, stamp: @stamp } }
+
 fn SavedDraft.apart_from(self, id: Str) -> SavedDraft {
-  SavedDraft { ..self, original: if @original == id { none } else { @original } }
+  if @original == id { SavedDraft { ..self, original: none, stamp: "" } } else { self }
 }
 
 const blank = SavedDraft { plate: code_of(Draft.empty(2)) }
@@ -38,8 +42,14 @@ var depth = 1
 pub live draft = read_code(@saved.value.plate) else Draft.empty(2)
 pub live typed_name = fitted(@saved.value.name)
 
-// This is none once the plate has been removed, here or in another tab.
-pub live changing: Homemade? = if @saved.value.original is some(id) { shelf.find(id) } else { none }
+live original = @saved.value.change_of()
+
+// This is none once the plate has been removed, here or in another tab, even if it has come back.
+pub live changing: Homemade? = if @original is some(original) {
+  shelf.find_original(original)
+} else {
+  none
+}
 
 pub live can_undo = @history.can_undo()
 live ring_count = @draft.plate.ring_count()
@@ -67,16 +77,18 @@ pub action serve() {
   match await house.taste(offer) {
     :refused(reason) => @refusal = reason
     :served(made) => {
-      original = copy @saved.value.original
-      if original is some(id) {
+      if copy @original is some(original) {
+        // A tab that was asleep may not have heard that another has ended the change.
+        @saved.read_again()
+        if @original != original { return }
+
         // A tasting gives a plate that's already there under its old name.
-        if not shelf.change(id, made.named(offer.name)) {
+        if not shelf.change(original, made.named(offer.name)) {
           @refusal = :no_room
           return
         }
 
-        end_change(id)
-        end_change(made.id())
+        end_change(original.id)
       }
 
       house.put_on_table(made)
@@ -105,21 +117,23 @@ pub fn move_in(rings: Int) {
 }
 
 // Every edit comes through here. A run of typing in the name is one step for Undo.
-fn save(name: Str, next: Draft, original: Text?, is_typing: Bool = false) {
-  if name == @typed_name and next == @draft and original == @saved.value.original { return }
+fn save(name: Str, next: Draft, original: Original?, is_typing: Bool = false) {
+  if name == @typed_name and next == @draft and original == @original { return }
   if not (is_typing and @is_renaming) { @history.record(@saved.value) }
   @is_renaming = is_typing
   call_off()
-  store(SavedDraft { name, plate: code_of(next), original })
+  store(SavedDraft {
+    name,
+    plate: code_of(next),
+    original: original?.id,
+    stamp: original?.stamp else "",
+  })
 }
 
 fn store(value: SavedDraft) { @saved.set(value) }
 
 // The draft stops being a change of this plate, and so does each that Undo could bring back.
-pub fn end_change(id: Str) {
-  // A tab that was asleep mustn't save an older draft over another's.
-  @saved.read_again()
-
+fn end_change(id: Str) {
   var steps = List<SavedDraft>(), step = copy blank
   while @history.undo(edit step) { steps.push(step.apart_from(id)) }
   @history.clear()
@@ -131,27 +145,31 @@ pub fn end_change(id: Str) {
 pub fn seat(diner: Diner?) {
   var next = copy @draft
   next.seat(@slice, diner)
-  save(@typed_name, next, @saved.value.original)
+  save(@typed_name, next, @original)
 }
 
 pub fn lay(tile: Tile) {
   ring = @cursor.ring else return
   var next = copy @draft
   next.lay(@slice, ring, tile)
-  save(@typed_name, next, @saved.value.original)
+  save(@typed_name, next, @original)
 }
 
-pub fn rename(typed: Str) {
-  save(fitted(typed), @draft, @saved.value.original, is_typing: true)
-}
+pub fn rename(typed: Str) { save(fitted(typed), @draft, @original, is_typing: true) }
 
 pub fn start_afresh(fresh: Draft) { save("", fresh, none) }
 
-pub fn change(made: Homemade) { save(made.offer.name, made.offer.draft, made.id()) }
+pub fn change(made: Homemade) {
+  chosen = shelf.entry(made.id()).map(plate => Original { id: made.id(), stamp: plate.stamp })
+  save(made.offer.name, made.offer.draft, chosen)
+}
 
 pub fn take_back() {
   var value = copy @saved.value
   if not @history.undo(edit value) { return }
+
+  // A tab that was asleep may not have heard that the plate was removed.
+  if value.change_of() != @original { shelf.read_again() }
   @is_renaming = false
   call_off()
   store(value)

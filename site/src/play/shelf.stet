@@ -1,7 +1,8 @@
 // The plates of Della Casa. Each has a key of its own, so neither damage nor another tab's save can
 // cost a different plate anything.
+import page
 import storage
-import ../rules/casa { Casa }
+import ../rules/casa { Casa, Original }
 import ../rules/code { code_of }
 import ../rules/draft { Draft }
 import ../rules/homemade { Homemade }
@@ -34,6 +35,8 @@ pub fn entry(id: Str) -> Shelved? { @casa.plates.get(id) }
 
 pub fn find(id: Str) -> Homemade? { entry(id)?.made }
 
+pub fn find_original(original: Original) -> Homemade? { @casa.find_original(original)?.made }
+
 pub fn in_place(number: Size?) -> Homemade? {
   @casa.plates.values().first_where(plate => plate.number == number)?.made
 }
@@ -44,7 +47,7 @@ pub fn is_unsaved(id: Str) -> Bool { @casa.unsaved.has(id) }
 // for it, it lasts for this visit.
 pub fn add(made: Homemade) -> Homemade {
   read_again()
-  @casa.add(made)
+  @casa.add(made, page.uuid())
   plate = entry(made.id()) else panic("it has just been shelved")
   if is_unsaved(made.id()) and store(made.offer.draft, write_shelved(plate)) {
     @casa.mark_saved(made.id())
@@ -53,17 +56,21 @@ pub fn add(made: Homemade) -> Homemade {
   plate.made
 }
 
-// Returns false if the change is refused for want of room. If the original has been removed,
-// there's nothing to do.
-pub fn change(original: Str, made: Homemade) -> Bool {
+// Returns false if the change is refused for want of room. One that has ended replaces nothing.
+pub fn change(original: Original, made: Homemade) -> Bool {
   // The original isn't erased until the plate that replaces it has been saved.
   claim before erase(_) { store returned true }
 
   read_again()
-  earlier = entry(original) else return true
-  is_stored = store(made.offer.draft, write_shelved(Shelved { ..earlier, made }))
-  if is_stored and original != made.id() { erase(earlier.made.offer.draft) }
-  @casa.change(original, made, is_stored)
+  earlier = @casa.find_original(original) else return true
+
+  // A change of nothing needs no room.
+  if made == earlier.made { return true }
+
+  stamp = page.uuid()
+  is_stored = store(made.offer.draft, write_shelved(Shelved { ..earlier, made, stamp }))
+  if is_stored and original.id != made.id() { erase(earlier.made.offer.draft) }
+  @casa.change(original.id, made, stamp, is_stored)
 }
 
 pub fn remove(made: Homemade) {
@@ -78,7 +85,5 @@ fn store(draft: Draft, text: Str?) -> Bool {
   // This can't touch any other plate, or any score or game.
   claim before Storage.set(_, written, _) { written == "noodles-plate/{code_of(draft)}" }
 
-  // What's there already needs no room.
-  key = prefix + code_of(draft)
-  Storage.get(:local, key) == text or Storage.set(:local, key, text)
+  Storage.set(:local, prefix + code_of(draft), text)
 }

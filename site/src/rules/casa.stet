@@ -2,10 +2,26 @@
 import ./homemade { Homemade }
 import ./shelving { Shelved }
 
-// These are both by their dishes' ids.
-pub type Casa { pub readonly plates: Map<Text, Shelved>, pub readonly unsaved: Set<Text> }
+// The plate that a change is of. One that's removed and comes back has another stamp, so the change
+// ends in every tab, whether or not that tab saw the plate go.
+pub data Original { id: Text, stamp: Text }
+
+pub type Casa {
+  // These are both by their dishes' ids.
+  pub readonly plates: Map<Text, Shelved>,
+  pub readonly unsaved: Set<Text>,
+  // If another tab saves an unsaved plate, it has never left this menu. This gives its new stamp.
+  restamped: Map<Text, Text> = Map(),
+}
 
 pub fn Casa.new(take saved: Map<Text, Shelved>) -> Casa { Casa { plates: saved, unsaved: Set() } }
+
+// This is none once the plate has been removed or changed.
+pub fn Casa.find_original(self, original: Original) -> Shelved? {
+  plate = try @plates.get(original.id)
+  stamp = @restamped.get(original.stamp) else original.stamp
+  if plate.stamp == stamp { plate } else { none }
+}
 
 pub fn Casa.is_saved(self, id: Str) -> Bool { @plates.has(id) and not @unsaved.has(id) }
 
@@ -20,6 +36,10 @@ pub fn Casa.catch_up(edit self, take saved: Map<Text, Shelved>) {
       or @plates.get(id) == if (old @unsaved).has(id) { (old @plates).get(id) } else { none }
   }
 
+  for id, plate in @plates {
+    if @unsaved.has(id) and saved.get(id) is some(theirs) { @restamped[plate.stamp] = theirs.stamp }
+  }
+
   @unsaved.retain(id => not saved.has(id))
   for id, plate in @plates {
     if @unsaved.has(id) { saved[id] = plate }
@@ -28,21 +48,21 @@ pub fn Casa.catch_up(edit self, take saved: Map<Text, Shelved>) {
   @plates = saved
 }
 
-pub fn Casa.add(edit self, made: Homemade) {
+pub fn Casa.add(edit self, made: Homemade, stamp: Str) {
   // A plate that's there already keeps its name and its place.
   claim every id, plate in old @plates { @plates.get(id) == plate }
   claim (old @plates).has(made.id()) or @plates.get(made.id())?.made == made
 
   if @plates.has(made.id()) { return }
   number = (@plates.map((_, plate) => plate.number).max() else 0).plus_capped(1)
-  @plates[made.id()] = Shelved { made, number }
+  @plates[made.id()] = Shelved { made, number, stamp }
   @unsaved.add(made.id())
 }
 
 // Puts a changed plate in its original's place. If another has the same tiles and seats, they
 // merge. It returns false, and does nothing, if a saved plate would be altered for this visit
 // alone.
-pub fn Casa.change(edit self, original: Str, made: Homemade, is_stored: Bool) -> Bool {
+pub fn Casa.change(edit self, original: Str, made: Homemade, stamp: Str, is_stored: Bool) -> Bool {
   require @plates.has(original)
   claim result == (is_stored or not (old @is_saved(original) or old @is_saved(made.id())))
   claim if not result { identical(self, old self) }
@@ -69,7 +89,7 @@ pub fn Casa.change(edit self, original: Str, made: Homemade, is_stored: Bool) ->
   if not is_stored and (@is_saved(original) or @is_saved(made.id())) { return false }
   number = @plates.get(original)?.number else panic("it's on the shelf")
   @remove(original)
-  @plates[made.id()] = Shelved { made, number }
+  @plates[made.id()] = Shelved { made, number, stamp }
   if is_stored { @mark_saved(made.id()) } else { @unsaved.add(made.id()) }
   true
 }

@@ -13,7 +13,10 @@ fn cooked(text: Str, name: Str) -> Homemade {
 // What storage has once these have been served in turn.
 fn saved(plates: [Homemade]) -> Map<Text, Shelved> {
   var found = Map<Text, Shelved>()
-  for i, made in plates { found[made.id()] = Shelved { made, number: i + 1 } }
+  for i, made in plates {
+    found[made.id()] = Shelved { made, number: i + 1, stamp: "{i}" }
+  }
+
   found
 }
 
@@ -27,8 +30,8 @@ fn names(casa: Casa) -> Text {
 
 test "an unsaved plate outlasts other tabs' saves, until one of them saves it too" {
   var casa = Casa(saved([cooked(pair, "Pair")]))
-  casa.add(cooked(solo, "Solo"))
-  casa.add(cooked(pair, "Again"))
+  casa.add(cooked(solo, "Solo"), "one")
+  casa.add(cooked(pair, "Again"), "another")
   expect names(casa) == "Pair Solo*"
   casa.catch_up(saved([cooked(bare, "Bare")]))
   expect names(casa) == "Bare Solo*"
@@ -39,17 +42,17 @@ test "an unsaved plate outlasts other tabs' saves, until one of them saves it to
 test "a changed plate takes its original's place, but only if storage has it" {
   (text, expected) = each((bare, "New Pair"), (solo, "New Pair"), (pair, "New"))
   var casa = Casa(saved([cooked(solo, "Solo"), cooked(pair, "Pair")]))
-  expect not casa.change(id_of(draft_of(solo)), cooked(text, "New"), false)
+  expect not casa.change(id_of(draft_of(solo)), cooked(text, "New"), "new", false)
   expect names(casa) == "Solo Pair"
-  expect casa.change(id_of(draft_of(solo)), cooked(text, "New"), true)
+  expect casa.change(id_of(draft_of(solo)), cooked(text, "New"), "new", true)
   expect names(casa) == expected
 }
 
 test "an unsaved plate can be changed with no room, unless it would merge with a saved one" {
   (text, expected) = each((bare, "Pair New*"), (solo, "Pair New*"), (pair, "Pair Solo*"))
   var casa = Casa(saved([cooked(pair, "Pair")]))
-  casa.add(cooked(solo, "Solo"))
-  expect casa.change(id_of(draft_of(solo)), cooked(text, "New"), false) == (text != pair)
+  casa.add(cooked(solo, "Solo"), "one")
+  expect casa.change(id_of(draft_of(solo)), cooked(text, "New"), "new", false) == (text != pair)
   casa.catch_up(saved([cooked(pair, "Pair")]))
   expect names(casa) == expected
 }

@@ -8,9 +8,10 @@ import ./name { Name }
 import ./plate { Twist }
 
 // A plate that's served later has a higher number, whatever the clock says.
-pub data Shelved { made: Homemade, number: Size }
+// It gets a new stamp whenever it joins the menu or is changed. Older saves have an empty one.
+pub data Shelved { made: Homemade, number: Size, stamp: Text }
 
-data SavedPlate { name: Text, number: Size, recipe: List<Twist>, checksum: u32 }
+data SavedPlate { name: Text, number: Size, recipe: List<Twist>, checksum: u32, stamp: Text = "" }
 SavedPlate is Json { is_saved = true }
 
 // A saved recipe is played through before it's trusted, but to see that it's still the shortest
@@ -22,7 +23,13 @@ fn checksum_of(code: Str, recipe: [Twist]) -> u32 {
 pub fn write_shelved(shelved: Shelved) -> Text {
   (offer, recipe) = (shelved.made.offer, shelved.made.puzzle.recipe)
   checksum = checksum_of(code_of(offer.draft), recipe)
-  json.encode(SavedPlate { name: offer.name, number: shelved.number, recipe, checksum })
+  json.encode(SavedPlate {
+    name: offer.name,
+    number: shelved.number,
+    recipe,
+    checksum,
+    stamp: shelved.stamp,
+  })
 }
 
 pub fn read_shelved(code: Str, text: Str) -> Shelved? {
@@ -32,5 +39,9 @@ pub fn read_shelved(code: Str, text: Str) -> Shelved? {
   saved = try json.try_decode<SavedPlate>(text)
   if saved.checksum != checksum_of(code, saved.recipe) { return none }
   offer = Offer { name: try Name.of(saved.name), draft: try read_code(code) }
-  Shelved { made: try Homemade.checked(offer, saved.recipe), number: saved.number }
+  Shelved {
+    made: try Homemade.checked(offer, saved.recipe),
+    number: saved.number,
+    stamp: saved.stamp,
+  }
 }
