@@ -15,12 +15,12 @@ var asked_about: Plate? = none
 var opinion: Opinion? = none
 
 pub live is_asked = @asked_about == session.game.plate
-pub live verdict: Verdict? = advice_for(session.dish.puzzle, session.game.plate, @opinion)
+pub live verdict: Verdict? = advice_for(session.game, @opinion)
 pub live is_dead_end = @verdict == Verdict.impossible
 pub live hint: Twist? = if @is_asked and @verdict is some(:found(way)) { way.first() } else { none }
 
 // Twists alone can be taken back by twisting, so only a slurp can lead to a dead end.
-live has_anyone_eaten = session.game.plate.seats != session.dish.puzzle.plate.seats
+live has_anyone_eaten = session.game.has_anyone_eaten()
 
 pub fn ask() {
   if session.is_won { return }

@@ -1,6 +1,6 @@
 // What the chef knows about the plate in play, from its recipe or from a search.
+import ./game { Game }
 import ./plate { Plate, Twist }
-import ./puzzle { Puzzle }
 import ./search { Search, Verdict, is_right }
 import ./ways { wins }
 
@@ -14,16 +14,22 @@ pub fn ponder(edit search: Search, effort: Int) -> Opinion? {
   Opinion { plate: search.start, verdict }
 }
 
-pub fn advice_for(puzzle: Puzzle, plate: Plate, opinion: Opinion?) -> Verdict? {
+pub fn advice_for(game: Game, opinion: Opinion?) -> Verdict? {
   // A hint never leads astray, and nobody is told to give up on a plate that can be finished.
-  claim if result is some(:found(way)) { wins(plate, way) }
+  claim if result is some(:found(way)) { wins(game.plate, way) }
   claim if result == Verdict.impossible {
-    every way: List<Twist> { not wins(plate, way) }
+    every way: List<Twist> { not wins(game.plate, way) }
   }
 
-  claim (result is none) == (puzzle.recipe_from(plate) is none and opinion?.plate != plate)
+  // While nobody has eaten there's always a way, and it's no longer than going back to the start.
+  claim if result is some(verdict) and not game.has_anyone_eaten() {
+    verdict is :found(way) and way.size <= game.dish.puzzle.par() + game.turns()
+  }
 
-  if puzzle.recipe_from(plate) is some(rest) { return :found(rest) }
+  claim (result is none)
+    == (game.dish.puzzle.recipe_from(game.plate) is none and opinion?.plate != game.plate)
+
+  if game.dish.puzzle.recipe_from(game.plate) is some(rest) { return :found(rest) }
   held = try opinion
-  if held.plate == plate { held.verdict } else { none }
+  if held.plate == game.plate { held.verdict } else { none }
 }

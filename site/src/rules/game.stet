@@ -24,6 +24,8 @@ pub fn Game.new(dish: Dish) -> Game {
 
 pub fn Game.turns(self) -> Int { @twists.size }
 
+pub fn Game.has_anyone_eaten(self) -> Bool { @plate.seats != @dish.puzzle.plate.seats }
+
 pub fn Game.rename(edit self, name: Str) {
   claim @dish == Dish { ..old @dish, name }
   claim @plate == old @plate and @twists == old @twists
