@@ -1,4 +1,5 @@
 // What the chef knows about the plate in play, from its recipe or from a search.
+import ./amending { amended_recipe }
 import ./game { Game }
 import ./plate { Plate, Twist }
 import ./search { Search, Verdict, is_right }
@@ -31,5 +32,10 @@ pub fn advice_for(game: Game, opinion: Opinion?) -> Verdict? {
 
   if game.dish.puzzle.recipe_from(game.plate) is some(rest) { return :found(rest) }
   held = try opinion
-  if held.plate == game.plate { held.verdict } else { none }
+  if held.plate != game.plate { return none }
+  if game.has_anyone_eaten() { return held.verdict }
+
+  // The search's way is the shortest, so this is only for when it gives up.
+  long_way = amended_recipe(game)
+  if held.verdict is :found(_) { held.verdict } else { :found(long_way) }
 }

@@ -71,6 +71,10 @@ pub fn settled(take twisted: Plate) -> Plate? {
     last == twisted
   }
 
+  claim if result is some(last) {
+    last == twisted or last.hungry_count() < twisted.hungry_count()
+  }
+
   last = stages_from(twisted).pop() else panic("a turn has at least one stage")
   if is_tangled(last) { none } else { last }
 }

@@ -28,3 +28,16 @@ pub proof fn stops_early(start: Plate, twists: [Twist], done: Int) {
 
   if done < twists.size { stops_early(start, twists[..twists.size - 1], done) }
 }
+
+// Twists can be played from the front too.
+pub proof fn begins(start: Plate, twists: [Twist]) {
+  require twists.size > 0
+  claim played(start, twists)
+    == if twists[0].ring < start.ring_count() and after_turn(start, twists[0]) is some(next) {
+      played(next, twists[1..])
+    } else {
+      none
+    }
+
+  if twists.size > 1 { begins(start, twists[..twists.size - 1]) }
+}
