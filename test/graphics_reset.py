@@ -23,6 +23,8 @@ HELPERS = """
   }
 """
 
+failures = []
+
 
 def wait_for(tab, condition):
     deadline = time.monotonic() + 60
@@ -35,6 +37,11 @@ def click(tab, label):
     tab.run(f"[...document.querySelectorAll('button')].find(it => it.innerText == '{label}').click()")
 
 
+def press(tab, key):
+    for kind in ["keyDown", "keyUp"]:
+        tab.ask("Input.dispatchKeyEvent", type=kind, key=key, code=key)
+
+
 def look(tab):
     pictures = tab.run("new Promise(requestAnimationFrame).then(() => canvases().map(picture))")
     return pictures, tab.run("document.body.innerText")
@@ -44,15 +51,15 @@ def survives_a_reset(tab, screen, count):
     wait_for(tab, f"canvases().length == {count}")
     time.sleep(1)
     before = look(tab)
-    assert "blank" not in before[0], f"{screen} has a blank picture to begin with"
 
     tab.run("canvases().forEach(canvas => unrestored.add(canvas))")
     tab.ask_browser("Browser.crashGpuProcess")
     wait_for(tab, "unrestored.size == 0")
     time.sleep(0.9)
     after = look(tab)
-    wrong = sum(one != other for one, other in zip(before[0], after[0]))
-    assert after == before, f"{wrong} of the {count} pictures on {screen} didn't come back"
+    wrong = sum(one != other or other == "blank" for one, other in zip(before[0], after[0]))
+    if wrong or after != before:
+        failures.append(f"{screen} isn't as it was: {wrong} of its {count} pictures are wrong")
 
 
 with open_tab(os.environ["SITE"]) as tab:
@@ -62,3 +69,17 @@ with open_tab(os.environ["SITE"]) as tab:
     tab.ask("Page.navigate", url=tab.address + SOLO)
     wait_for(tab, "document.querySelector('.order h2')?.innerText == 'Solo'")
     survives_a_reset(tab, "the table", 1)
+
+    # Every canvas of every screen is compared, so a new one is covered too.
+    click(tab, "Hint")
+    survives_a_reset(tab, "the table with a hint", 1)
+    click(tab, "Menu")
+    survives_a_reset(tab, "the menu", 1 + 22)
+    click(tab, "Change")
+    survives_a_reset(tab, "the kitchen", 1 + 26)
+    press(tab, "ArrowRight")
+    survives_a_reset(tab, "the kitchen's next slice", 1 + 26)
+    press(tab, "ArrowUp")
+    survives_a_reset(tab, "the kitchen's seats", 1 + 5)
+
+sys.exit("\n".join(failures) or 0)
