@@ -14,12 +14,21 @@ HELPERS = """
   document.addEventListener("contextrestored", event => unrestored.delete(event.target), true);
   const canvases = () => [...document.querySelectorAll("canvas")];
 
-  // Reading a canvas itself can take it off the GPU, so this reads a copy.
-  function picture(canvas) {
+  // Reading a canvas itself can take it off the GPU, so this reads a copy, over white.
+  function pixels(canvas) {
     const pen = new OffscreenCanvas(canvas.width, canvas.height).getContext("2d");
+    pen.fillStyle = "white";
+    pen.fillRect(0, 0, canvas.width, canvas.height);
     pen.drawImage(canvas, 0, 0);
-    const bytes = pen.getImageData(0, 0, canvas.width, canvas.height).data;
-    return bytes.some(byte => byte) ? bytes.reduce((sum, byte) => (sum * 31 + byte) | 0) : "blank";
+    return pen.getImageData(0, 0, canvas.width, canvas.height).data;
+  }
+
+  // Chromium smooths edges a little differently from one painting to the next, even with no reset.
+  // That comes to about 0.1 in 255, on average.
+  function isAsItWas(canvas, before) {
+    const after = pixels(canvas);
+    const difference = after.reduce((sum, byte, i) => sum + Math.abs(byte - before[i]), 0);
+    return after.some(byte => byte < 255) && difference / after.length < 0.5;
   }
 """
 
@@ -42,23 +51,18 @@ def press(tab, key):
         tab.ask("Input.dispatchKeyEvent", type=kind, key=key, code=key)
 
 
-def look(tab):
-    pictures = tab.run("new Promise(requestAnimationFrame).then(() => canvases().map(picture))")
-    return pictures, tab.run("document.body.innerText")
-
-
 def survives_a_reset(tab, screen, count):
     wait_for(tab, f"canvases().length == {count}")
     time.sleep(1)
-    before = look(tab)
+    words = tab.run("document.body.innerText")
+    tab.run("new Promise(requestAnimationFrame).then(() => { before = canvases().map(pixels) })")
 
     tab.run("canvases().forEach(canvas => unrestored.add(canvas))")
     tab.ask_browser("Browser.crashGpuProcess")
     wait_for(tab, "unrestored.size == 0")
     time.sleep(0.9)
-    after = look(tab)
-    wrong = sum(one != other or other == "blank" for one, other in zip(before[0], after[0]))
-    if wrong or after != before:
+    wrong = tab.run("canvases().filter((canvas, i) => !isAsItWas(canvas, before[i])).length")
+    if wrong or tab.run("document.body.innerText") != words:
         failures.append(f"{screen} isn't as it was: {wrong} of its {count} pictures are wrong")
 
 

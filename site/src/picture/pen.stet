@@ -6,6 +6,17 @@ import ./point { Point }
 
 pub type Pen = CanvasRenderingContext2D
 
+// Paints a still picture, and paints it again whenever the browser has reset its graphics, which
+// wipes every canvas.
+pub fn keep_painted(canvas: HTMLCanvasElement, paint: fn(Pen)) {
+  pen = canvas.get_context("2d") else return
+  loop {
+    pen.reset()
+    paint(pen)
+    _ = await canvas.next_contextrestored()
+  }
+}
+
 pub fn fill_oval(pen: Pen, x: F64, y: F64, across: F64, down: F64, color: Str, tilt: F64 = 0.0) {
   pen.begin_path()
   pen.ellipse(x, y, across, down, tilt, 0, tau)

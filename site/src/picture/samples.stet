@@ -10,14 +10,12 @@ import ./pen { Pen, fill_circle, outline }
 import ./point { center }
 
 // Puts the origin in the middle of the canvas, which is then `width` across.
-fn pen_for(canvas: HTMLCanvasElement, width: F64) -> Pen? {
-  pen = try canvas.get_context("2d")
-  scale = F64(canvas.width) / width
+fn frame(pen: Pen, width: F64) {
+  scale = F64(pen.canvas.width) / width
   pen.scale(scale, scale)
   pen.translate(width / 2.0, width / 2.0)
   pen.line_cap = :round
   pen.line_join = :round
-  pen
 }
 
 fn draw_nothing(pen: Pen) {
@@ -25,8 +23,8 @@ fn draw_nothing(pen: Pen) {
   outline(pen, 4.0, groove)
 }
 
-pub fn paint_tile(canvas: HTMLCanvasElement, tile: Tile, slice: Slice) {
-  pen = pen_for(canvas, 100.0) else return
+pub fn paint_tile(pen: Pen, tile: Tile, slice: Slice) {
+  frame(pen, 100.0)
   if tile.is_gap() { return draw_nothing(pen) }
   fill_circle(pen, 0.0, 0.0, 46.0, sauce(1))
 
@@ -43,8 +41,8 @@ pub fn paint_tile(canvas: HTMLCanvasElement, tile: Tile, slice: Slice) {
   if tile.under is some(:meatball(_, diner)) { draw_meatball(pen, center, 22.0, diner) }
 }
 
-pub fn paint_sitter(canvas: HTMLCanvasElement, sitter: Diner?) {
-  pen = pen_for(canvas, 200.0) else return
+pub fn paint_sitter(pen: Pen, sitter: Diner?) {
+  frame(pen, 200.0)
   diner = sitter else return draw_nothing(pen)
   draw_face(pen, Face { diner, mood: :hungry, gaze: center })
 }

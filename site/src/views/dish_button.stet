@@ -2,6 +2,7 @@
 import browser
 import storage
 import ../picture/painter { paint }
+import ../picture/pen { Pen, keep_painted }
 import ../picture/scene { Scene }
 import ../play/kept
 import ../play/scores
@@ -9,8 +10,7 @@ import ../play/session
 import ../rules/menu { Dish }
 import ./stars { Stars }
 
-fn paint_thumbnail(canvas: HTMLCanvasElement, dish: Dish) {
-  pen = canvas.get_context("2d") else return
+fn paint_thumbnail(pen: Pen, dish: Dish) {
   paint(pen, Scene { plate: dish.puzzle.plate, party: dish.puzzle.plate.seats })
 }
 
@@ -31,7 +31,7 @@ pub view DishButton(dish: Dish, on.choose) {
       width="240"
       height="240"
       aria-hidden="true"
-      on.mount={paint_thumbnail(element, dish)}
+      on.mount={await keep_painted(element, pen => paint_thumbnail(pen, dish))}
     ></canvas>
     <span class="name">{dish.name}</span>
     <Stars count={scores.stars_for(dish)}/>

@@ -1,6 +1,7 @@
 // What can go in the place or the seat that's chosen. A tile is drawn the way up that it would lie.
 import browser
 import widgets/tooltips
+import ../picture/pen { keep_painted }
 import ../picture/samples { paint_sitter, paint_tile }
 import ../play/kitchen
 import ../play/words { name_of, tile_in_words }
@@ -44,7 +45,7 @@ view TileButton(tile: Tile, is_there: Bool) {
       width="120"
       height="120"
       aria-hidden="true"
-      on.mount={paint_tile(element, tile, kitchen.cursor.slice)}
+      on.mount={await keep_painted(element, pen => paint_tile(pen, tile, kitchen.cursor.slice))}
     ></canvas>
   </button>
 }
@@ -59,7 +60,7 @@ view SeatButton(diner: Diner?) {
       width="160"
       height="160"
       aria-hidden="true"
-      on.mount={paint_sitter(element, diner)}
+      on.mount={await keep_painted(element, pen => paint_sitter(pen, diner))}
     ></canvas>
     {diner.map(name_of) else "Nobody"}
   </button>

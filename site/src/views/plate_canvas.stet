@@ -1,4 +1,5 @@
-// The canvas, which is painted again whenever the scene or its own size changes.
+// The canvas, which is painted again whenever the scene or its own size changes, and after the
+// browser has reset its graphics.
 import browser
 import ../picture/painter { paint }
 import ../picture/scene { Scene }
@@ -29,6 +30,7 @@ fn current_scene() -> Scene {
 
 fn keep_painting(canvas: HTMLCanvasElement) {
   pen = canvas.get_context("2d") else return
+  canvas.on_contextrestored(_ => paint(pen, current_scene()))
   var painted: Scene? = none
   loop {
     _ = await Window.next_frame()
