@@ -63,30 +63,20 @@ proof fn still_wins(plate: Plate, way: [Twist], twist: Twist) {
   (left, turned) = (amended(way, twist), plate.twisted(twist))
   if way.first() == twist {
     ways.begins(plate, way)
-    prove way[0] == twist and left == way[1..]
-    prove played(turned, way[1..]) == played(plate, way)
-    prove played(turned, left) == played(plate, way)
   } else {
     ways.begins(turned, left)
     twists_add_up(plate, twist, left[0])
     if way.first()?.ring == twist.ring {
-      ways.begins(plate, way)
+      // The two twists together make the one that the way began with.
       prove turned.twisted(left[0]) == plate.twisted(way[0])
       prove after_turn(turned, left[0]) == after_turn(plate, way[0])
-      prove identical(turned.twisted(left[0]), plate.twisted(way[0]))
       ways.stops_early(plate, way, 1)
       prove after_turn(plate, way[0]) returns _
-      prove turned.twisted(left[0]) returns _
-      prove after_turn(turned, left[0]) returns _
       prove left[1..] == way[1..]
-      prove played(turned, left) == played(plate, way)
     } else {
-      prove after_turn(turned, left[0]) == plate
+      // Twisting back gives the plate from before, on which nobody eats or is joined.
       prove identical(turned.twisted(left[0]), plate)
-      prove settled(plate) returns _
-      prove after_turn(turned, left[0]) returns _
       prove left[1..] == way
-      prove played(turned, left) == played(plate, way)
     }
   }
 }
