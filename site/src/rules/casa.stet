@@ -16,7 +16,7 @@ pub type Casa {
 
 pub fn Casa.new(take saved: Map<Text, Shelved>) -> Casa { Casa { plates: saved, unsaved: Set() } }
 
-// This is none once the plate has been removed or changed.
+// This is none once the plate has been removed or altered.
 pub fn Casa.find_original(self, original: Original) -> Shelved? {
   plate = try @plates.get(original.id)
   stamp = @restamped.get(original.stamp) else original.stamp
