@@ -1,7 +1,7 @@
-import test_tabs { BrowserTab, TestColor, becomes_true, css, open_blank_tab, wait }
+import test_tabs { TestColor, becomes_true, css, open_blank_tab, wait }
 import ./player {
-  best, canvas, color, follow_hint, hold, inner, news, order, order_special, outer, party, point_at,
-  press_all, sit_down, spot, turns, twist,
+  best, canvas, color, hold, inner, news, order, order_special, outer, party, point_at, press_all,
+  read_hint, sit_down, spot, three_rings, turns, twist,
 }
 
 with test_tabs
@@ -357,7 +357,10 @@ test "the special follows the player's own date, and the hints finish it in par"
   expect order_special(tab) == "28 Feb 2027 Special"
 
   for _ in 0..6 {
-    if tab.is_enabled("Hint") { follow_hint(tab) }
+    if not tab.is_enabled("Hint") { break }
+    tab.click("Hint")
+    hint = read_hint(tab)
+    twist(tab, three_rings[hint.depth], F64(hint.notches))
   }
 
   expect becomes_true(6s, () => tab.is_visible("Perfetto!"))

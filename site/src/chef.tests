@@ -1,6 +1,6 @@
 // Silence on the card means that the plate can still be finished, so the chef has to speak up.
 import test_tabs { BrowserTab, becomes_true, css }
-import ./player { news, order, press_all, sit_down, turns }
+import ./player { news, order, press_all, read_hint, sit_down, turns, twist_by_keys }
 
 with test_tabs
 
@@ -64,24 +64,13 @@ test "the chef's words follow a refusal too, and fit the card on a phone, either
   }
 }
 
-// Twists a ring of The Last Noodle, which is counted from 0 at the rim.
-fn twist_at(tab: BrowserTab, depth: Int, notches: Int) {
-  press_all(tab, "up up up " + "down ".repeat(depth))
-  press_all(tab, (if notches > 0 { "right " } else { "left " }).repeat(notches.abs()) + "enter")
-}
-
 // Does what the chef says, and returns how many turns that promised.
 fn take_hint(tab: BrowserTab) -> Int {
   tab.click("Hint")
   expect becomes_true(30s, () => news(tab) != "The chef is thinking…")
-  hint = news(tab)
-  expect hint.starts_with("Twist the")
-
-  depth = ["outer", "second", "third", "inner"].find_where(ring => hint.contains(ring))
-    else panic("{hint}")
-  [notches, promise] = hint.words().list().filter_map(word => word.to_int()) else panic("{hint}")
-  twist_at(tab, depth, if hint.contains("counterclockwise") { -notches } else { notches })
-  promise
+  hint = read_hint(tab)
+  twist_by_keys(tab, hint.depth, hint.notches)
+  hint.promised_turns
 }
 
 fn finishes_by_hints(tab: BrowserTab, within: Int) -> Bool {
@@ -97,15 +86,15 @@ fn finishes_by_hints(tab: BrowserTab, within: Int) -> Bool {
 test "while nobody has eaten, Hint gives a twist even where the search gives up" {
   set_time_limit(300s)
   tab = sit_at_the_last_noodle()
-  for depth, notches in [2, -1, -1, 1] { twist_at(tab, depth, notches) }
+  for depth, notches in [2, -1, -1, 1] { twist_by_keys(tab, depth, notches) }
   expect turns(tab) == "4" and finishes_by_hints(tab, 10)
 }
 
 test "Hint keeps its promise in a kept game too" {
   set_time_limit(300s)
   tab = sit_at_the_last_noodle()
-  twist_at(tab, 3, 1)
-  twist_at(tab, 0, 3)
+  twist_by_keys(tab, 3, 1)
+  twist_by_keys(tab, 0, 3)
   tab.reload()
   expect turns(tab) == "2" and finishes_by_hints(tab, 8)
 }

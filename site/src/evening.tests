@@ -1,7 +1,7 @@
 // Plays the page at random for an evening, beside a plain model of all that its card shows.
 import random
 import test_tabs { BrowserTab, css }
-import ./player { best, news, order, party, press_all, sit_down, turns }
+import ./player { best, hold_by_keys, news, order, party, sit_down, turns }
 import ./rules/menu { Dish, dishes }
 import ./rules/plate { Plate, Twist }
 import ./rules/search { solve }
@@ -32,8 +32,7 @@ fn Model.game(self) -> (Plate, Int) { @games[@games.size - 1] }
 // Twists a plate of two rings by the keys, and checks what's said before the ring is let go.
 fn Model.play(edit self, tab: BrowserTab, twist: Twist) {
   (plate, count) = @game()
-  press_all(tab, if twist.ring == 0 { "down down" } else { "up" })
-  press_all(tab, "right ".repeat(twist.notches))
+  hold_by_keys(tab, 1 - twist.ring, twist.notches)
   promise = news(tab)
   tab.press("enter")
   outcome = after_turn(plate, twist)

@@ -1,7 +1,7 @@
 // The card answers the last thing that the player did, whatever it was saying before.
 import test_tabs
 import ./play/words { story_of }
-import ./player { news, order, press_all, sit_down }
+import ./player { news, order, press_all, sit_down, twist_by_keys }
 import ./rules/menu { dishes }
 import ./rules/plate { Twist, slice_count }
 import ./rules/turn { stages }
@@ -21,8 +21,7 @@ test "every slurp and refusal is told, and a hint can be had after each" {
 
       for lead_in in ["", "h"] {
         press_all(tab, lead_in)
-        press_all(tab, if ring == 0 { "down down" } else { "up" })
-        press_all(tab, "right ".repeat(notches) + "enter")
+        twist_by_keys(tab, 1 - ring, notches)
         expect news(tab) == story
         if story.starts_with("Slurp!") { tab.press("z") }
       }

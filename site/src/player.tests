@@ -7,6 +7,9 @@ pub const canvas = "#plate"
 pub const outer = 284.0
 pub const inner = 152.0
 
+// The same on a plate that has three, from the rim inward.
+pub const three_rings: List<F64> = [306.0, 218.0, 130.0]
+
 // Every frame is really painted, so a small window and a low frame rate keep the tests quick.
 pub fn sit_down(zone: Str = "UTC") -> BrowserTab {
   tab = open_blank_tab(browser: zone)
@@ -81,17 +84,37 @@ pub fn press_all(tab: BrowserTab, keys: Str) {
   for key in keys.words() { tab.press(key) }
 }
 
-// Does what the chef says, on a plate that has three rings.
-pub fn follow_hint(tab: BrowserTab) {
-  tab.click("Hint")
-  ["Twist", "the", ring, "ring", count, _, way, ..] =
-    news(tab).words().list() else panic("{news(tab)}")
-  radius = match ring {
-    "outer" => 306.0
-    "middle" => 218.0
-    else => 130.0
+fn ring_count(tab: BrowserTab) -> Int {
+  label = tab.attribute(css(canvas), "aria-label") else ""
+  [count] = numbers_in(label) else panic("the plate's label is {label}")
+  count
+}
+
+fn numbers_in(text: Str) -> List<Int> { text.words().list().filter_map(word => word.to_int()) }
+
+// Turns a ring, and keeps hold of it. Its depth counts from 0 at the rim.
+pub fn hold_by_keys(tab: BrowserTab, depth: Int, notches: Int) {
+  press_all(tab, "up ".repeat(ring_count(tab) - 1) + "down ".repeat(depth))
+  press_all(tab, (if notches > 0 { "right " } else { "left " }).repeat(notches.abs()))
+}
+
+pub fn twist_by_keys(tab: BrowserTab, depth: Int, notches: Int) {
+  hold_by_keys(tab, depth, notches)
+  tab.press("enter")
+}
+
+pub data Hint { depth: Int, notches: Int, promised_turns: Int }
+
+// The hint that the card is showing, for a plate of any size.
+pub fn read_hint(tab: BrowserTab) -> Hint {
+  rings: List<Text> = match ring_count(tab) {
+    2 => ["outer ring", "inner ring"]
+    3 => ["outer ring", "middle ring", "inner ring"]
+    else => ["outer ring", "second ring in", "third ring in", "inner ring"]
   }
 
-  notches = count.to_float() else panic("{news(tab)}")
-  twist(tab, radius, if way == "clockwise." { notches } else { -notches })
+  words = news(tab)
+  depth = rings.find_where(ring => words.starts_with("Twist the {ring} ")) else panic("{words}")
+  [notches, promised_turns] = numbers_in(words) else panic("{words}")
+  Hint { depth, notches: if words.contains(" clockwise.") { notches } else { -notches }, promised_turns }
 }

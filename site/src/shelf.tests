@@ -1,7 +1,7 @@
 // Homemade plates when they're removed, and when storage is damaged, full or shared.
 import test_tabs { becomes_true }
 import ./cook { all_stored, card, della_casa, enter_kitchen, notice, remove, serve, set_draft }
-import ./player { hold, inner, order, outer, sit_down, twist }
+import ./player { hold, inner, order, outer, sit_down, three_rings, twist }
 import ./rules/code { code_of }
 import ./rules/helpers { draft_of, pair, solo }
 import ./rules/menu { dishes }
@@ -37,7 +37,7 @@ test "a plate that another tab removes leaves the table, even while a ring is he
   set_time_limit(180s)
   (one, other) = (sit_down(), sit_down())
   serve(one, write_plate(dishes[5].puzzle.plate), "Long")
-  hold(one, 306.0, 1.0)
+  hold(one, three_rings[0], 1.0)
   remove(other, "Long")
   one.pointer_up()
   expect card(one) == first_table and della_casa(one).is_empty()
