@@ -1,8 +1,8 @@
 // Changing a plate that's been served.
 import test_tabs { BrowserTab, css, open_blank_tab }
 import ./cook {
-  all_stored, card, cards, cook, della_casa, draft, enter_kitchen, heading, lay, link_to, make_bare,
-  open_link, press_change, press_serve, remove, serve, start_afresh, with_solo,
+  all_stored, card, choose_each, cook, della_casa, draft, enter_kitchen, heading, lay, link_to,
+  make_bare, open_link, press_change, press_serve, remove, serve, start_afresh, unplayed, with_solo,
 }
 import ./player { inner, news, order, outer, party, press_all, sit_down, twist }
 import ./rules/helpers { bare, pair, solo }
@@ -19,7 +19,7 @@ test "a changed plate takes the old one's place, and is put on the table" {
   expect draft(tab) == bare
   press_serve(tab)
   for _ in 0..2 {
-    expect card(tab) == "Solo, par 1, 0 turns, best –"
+    expect card(tab) == unplayed("Solo", 1)
     expect della_casa(tab) == ["Pair 0 of 3 stars", "Solo 0 of 3 stars"]
     tab.reload()
   }
@@ -38,7 +38,8 @@ test "a refusal leaves the plate as it was, and the change outlasts a reload" {
   tab.type("Name", "Duo")
   lay(tab, 2, outer, "─")
   press_serve(tab)
-  expect news(tab) == "Nobody could finish this plate." and cards(tab) == ["Solo, par 2"]
+  expect news(tab) == "Nobody could finish this plate."
+    and choose_each(tab) == [unplayed("Solo", 2)]
   expect all_stored(tab).filter(entry => entry.0 != "noodles-draft") == stored
 
   tab.reload()
@@ -47,7 +48,7 @@ test "a refusal leaves the plate as it was, and the change outlasts a reload" {
   expect draft(tab) == solo.replace("│", "─")
   lay(tab, 0, outer, "│")
   press_serve(tab)
-  expect cards(tab) == ["Duo, par 1"]
+  expect choose_each(tab) == [unplayed("Duo", 1)]
 }
 
 test "Undo takes back Change, and the draft from before is an ordinary one" {
@@ -60,7 +61,7 @@ test "Undo takes back Change, and the draft from before is an ordinary one" {
   tab.click("Undo")
   expect heading(tab) == "The Kitchen" and draft(tab) == pair and tab.value("Name") == "Pair"
   press_serve(tab)
-  expect cards(tab) == ["Pair, par 4", "Solo, par 2"]
+  expect choose_each(tab) == [unplayed("Pair", 4), unplayed("Solo", 2)]
 }
 
 test "starting afresh ends a change, unless that's undone" {
@@ -75,7 +76,7 @@ test "starting afresh ends a change, unless that's undone" {
   cook(tab, pair)
   tab.type("Name", "Pair")
   press_serve(tab)
-  expect cards(tab) == ["Pair, par 4", "Solo, par 2"]
+  expect choose_each(tab) == [unplayed("Pair", 4), unplayed("Solo", 2)]
 }
 
 test "a new name, or no change at all, keeps the score, the game and its Undo" {
@@ -112,7 +113,7 @@ test "Undo takes back the edits of a change that's been served, but doesn't star
   }
 
   press_serve(tab)
-  expect cards(tab) == ["Duo, par 2"]
+  expect choose_each(tab) == [unplayed("Duo", 2)]
 }
 
 test "a plate that's changed into another merges with it, and has only that one's score and game" {
@@ -143,7 +144,7 @@ test "removing the plate ends the change, and leaves the draft" {
   remove(tab, "Solo")
   expect heading(tab) == "The Kitchen" and draft(tab) == bare
   press_serve(tab)
-  expect cards(tab) == ["Solo, par 1", "Pair, par 4"]
+  expect choose_each(tab) == [unplayed("Solo", 1), unplayed("Pair", 4)]
 }
 
 test "a removed plate's link doesn't start its change again, even through Undo or a reload" {
@@ -168,7 +169,7 @@ test "opening a link, or removing another plate, doesn't end a change or finish 
   tab = with_solo()
   press_change(tab, "Solo")
   for (text, name) in [(solo, "Other"), (pair, "Pair")] { open_link(tab, link_to(text, name)) }
-  expect cards(tab) == ["Pair, par 4", "Solo, par 2"]
+  expect choose_each(tab) == [unplayed("Pair", 4), unplayed("Solo", 2)]
   remove(tab, "Pair")
   enter_kitchen(tab)
   expect heading(tab) == "Changing Solo"
@@ -188,17 +189,17 @@ test "a new link has the new name, and an earlier one renames nothing" {
   tab.type("Name", "  Solo ")
   press_serve(tab)
   later = copy_link(tab)
-  expect cards(tab) == ["Solo, par 2"]
+  expect choose_each(tab) == [unplayed("Solo", 2)]
   order(tab, "Bella Notte")
   open_link(tab, earlier)
-  expect card(tab) == "Solo, par 2, 0 turns, best –" and cards(tab) == ["Solo, par 2"]
+  expect card(tab) == unplayed("Solo", 2) and choose_each(tab) == [unplayed("Solo", 2)]
   tab.close()
 
   // Each of these is another browser, with nothing saved.
   for (zone, link, name) in [("Europe/Rome", later, "Solo"), ("Asia/Tokyo", earlier, "Sloo")] {
     friend = sit_down(zone: zone)
     open_link(friend, link)
-    expect card(friend) == "{name}, par 2, 0 turns, best –"
+    expect card(friend) == unplayed(name, 2)
     friend.close()
   }
 }
@@ -224,8 +225,10 @@ test "an earlier link still opens the old plate, with its own score and game" {
   expect heading(tab) == "The Kitchen" and draft(tab) == bare
 
   open_link(tab, earlier)
-  expect cards(tab)
-    == [if has_played { "Solo, par 2, 1 turns, best 2" } else { "Solo, par 2" }, "Bare, par 1"]
+  expect choose_each(tab) == [
+    if has_played { "Solo, par 2, 1 turns, best 2" } else { unplayed("Solo", 2) },
+    unplayed("Bare", 1),
+  ]
 }
 
 test "a plate can be changed by the keys alone" {
@@ -236,7 +239,7 @@ test "a plate can be changed by the keys alone" {
   expect heading(tab) == "Changing Solo"
   press_all(tab, "n z backspace")
   tab.press_in("Serve", "enter")
-  expect cards(tab) == ["Solo, par 1"]
+  expect choose_each(tab) == [unplayed("Solo", 1)]
 }
 
 test "a plate with the longest name can be changed by touch, and fits a phone" {
@@ -253,7 +256,7 @@ test "a plate with the longest name can be changed by touch, and fits a phone" {
   for part in ["html", ".kitchen"] { expect not tab.overflows_horizontally(css(part)) }
   tab.tap("Gap")
   tab.tap("Serve")
-  expect card(tab) == "{name}, par 1, 0 turns, best –"
+  expect card(tab) == unplayed(name, 1)
 }
 
 test "the help explains Change" {

@@ -1,8 +1,8 @@
 // Changing a plate when storage is full, or shared with another tab.
 import test_tabs { BrowserTab, becomes_true, wait }
 import ./cook {
-  all_stored, card, cards, draft, enter_kitchen, heading, lay, link_to, make_bare, notice,
-  open_link, press_change, press_serve, remove, serve, set_draft, tasting, with_solo,
+  all_stored, card, choose_each, draft, enter_kitchen, heading, lay, link_to, make_bare, notice,
+  open_link, press_change, press_serve, remove, serve, set_draft, tasting, unplayed, with_solo,
 }
 import ./player { hold, inner, news, order, outer, sit_down, twist }
 import ./rules/code { code_of }
@@ -28,7 +28,7 @@ test "a change that can't be saved is refused, so another tab's change leaves ju
   one.set_storage_full(true)
   serve_solo_as_bare(one)
   expect news(one) == refusal and heading(one) == "Changing Solo" and one.value("Name") == "Bare"
-  for tab in [one, other] { expect cards(tab) == ["Solo, par 2"] }
+  for tab in [one, other] { expect choose_each(tab) == [unplayed("Solo", 2)] }
 
   one.set_storage_full(false)
   press_change(other, "Solo")
@@ -37,7 +37,7 @@ test "a change that can't be saved is refused, so another tab's change leaves ju
   press_serve(other)
   for _ in 0..2 {
     for tab in [one, other] {
-      expect cards(tab) == ["Other, par 1"]
+      expect choose_each(tab) == [unplayed("Other", 1)]
       tab.reload()
     }
   }
@@ -69,7 +69,7 @@ test "a refused change costs nothing, and is served once there's room" {
   }
 
   for _ in 0..2 {
-    expect cards(tab).join("; ") == if has_room { "Bare, par 1" } else { "" }
+    expect choose_each(tab) == if has_room { [unplayed("Bare", 1)] } else { [] }
     tab.reload()
   }
 }
@@ -85,7 +85,7 @@ test "a new name needs room too, and the tasting's own refusals come first" {
   expect news(tab) == "Nobody could finish this plate."
   tab.click("Undo")
   press_serve(tab)
-  expect news(tab) == refusal and cards(tab) == ["Solo, par 2"]
+  expect news(tab) == refusal and choose_each(tab) == [unplayed("Solo", 2)]
 }
 
 test "a plate that was never saved can be changed, unless it would merge with a saved one" {
@@ -98,13 +98,13 @@ test "a plate that was never saved can be changed, unless it would merge with a 
   open_link(tab, link_to(solo, "Solo"))
   serve_solo_as_bare(tab)
   if is_bare_saved {
-    expect news(tab) == refusal and cards(tab) == ["Solo, par 2", "Saved, par 1"]
+    expect news(tab) == refusal and choose_each(tab) == [unplayed("Solo", 2), unplayed("Saved", 1)]
   } else {
-    expect notice(tab) == warning and cards(tab) == ["Bare, par 1"]
+    expect notice(tab) == warning and choose_each(tab) == [unplayed("Bare", 1)]
   }
 
   tab.reload()
-  expect cards(tab).join("; ") == if is_bare_saved { "Saved, par 1" } else { "" }
+  expect choose_each(tab) == if is_bare_saved { [unplayed("Saved", 1)] } else { [] }
 }
 
 test "a change of nothing needs no room" {
@@ -113,7 +113,7 @@ test "a change of nothing needs no room" {
   tab.set_storage_full(true)
   press_change(tab, "Solo")
   press_serve(tab)
-  expect cards(tab) == ["Solo, par 2"] and notice(tab) == ""
+  expect choose_each(tab) == [unplayed("Solo", 2)] and notice(tab) == ""
 }
 
 test "another tab's table gets the new name, and keeps its own game" {
@@ -141,7 +141,7 @@ test "another tab's table gets the changed plate, even while a ring is held" {
   press_serve(one)
   other.pointer_up()
   one.reload()
-  for tab in [one, other] { expect card(tab) == "Solo, par 1, 0 turns, best –" }
+  for tab in [one, other] { expect card(tab) == unplayed("Solo", 1) }
 }
 
 test "tabs share a change, and removing its plate in one ends it in the other" {
@@ -165,13 +165,15 @@ test "a change that's called off does nothing, and two tabs that serve it at onc
   expect news(one) == tasting
   one.click("Back to table")
   wait(3s)
-  expect cards(one) == ["Pair, par 4", "Solo, par 2"]
+  expect choose_each(one) == [unplayed("Pair", 4), unplayed("Solo", 2)]
 
   other = sit_down()
   for tab in [one, other] { enter_kitchen(tab) }
   for tab in [one, other] { tab.click("Serve") }
   expect becomes_true(9s, () => news(one) != tasting and news(other) != tasting)
-  for tab in [one, other] { expect cards(tab) == ["Pair, par 4", "Slow, par 6"] }
+  for tab in [one, other] {
+    expect choose_each(tab) == [unplayed("Pair", 4), unplayed("Slow", 6)]
+  }
 }
 
 test "a tab that slept through an edit doesn't lose it when a link brings a removed plate back" {
@@ -183,7 +185,7 @@ test "a tab that slept through an edit doesn't lose it when a link brings a remo
   remove(tab, "Solo")
   tab.store(:local, "noodles-draft", newer, is_heard: false)
   open_link(tab, link_to(solo, "Solo"))
-  expect cards(tab) == ["Solo, par 2"] and draft(tab) == pair
+  expect choose_each(tab) == [unplayed("Solo", 2)] and draft(tab) == pair
 }
 
 test "a draft that was saved before plates could be changed is an ordinary one" {
@@ -194,5 +196,5 @@ test "a draft that was saved before plates could be changed is an ordinary one" 
   enter_kitchen(tab)
   expect heading(tab) == "The Kitchen"
   press_serve(tab)
-  expect cards(tab) == ["Solo, par 1", "Solo, par 2"]
+  expect choose_each(tab) == [unplayed("Solo", 1), unplayed("Solo", 2)]
 }

@@ -110,15 +110,28 @@ pub fn card(tab: BrowserTab) -> Text {
   "{name}, par {par}, {turns} turns, best {best}"
 }
 
+// The card of a dish that has no turns and no best.
+pub fn unplayed(name: Str, par: Int) -> Text { "{name}, par {par}, 0 turns, best –" }
+
+pub const first_table = unplayed("Table for Two", 2)
+
+fn plate_button(index: Int) -> Text { ".homemade > :nth-child({index + 1}) .dish" }
+
 // Each plate of Della Casa, with its stars and any mark.
 pub fn della_casa(tab: BrowserTab) -> List<Text> {
   tab.click("Menu")
-  plates = List.filled_by(
-    tab.count(css(".homemade .dish")),
-    i => tab.name_of(css(".homemade > :nth-child({i + 1}) .dish")),
-  )
+  plates = List.filled_by(tab.count(css(".homemade .dish")), i => tab.name_of(css(plate_button(i))))
   tab.click("Close")
   plates
+}
+
+// Puts each plate of Della Casa on the table in turn, and returns their cards.
+pub fn choose_each(tab: BrowserTab) -> List<Text> {
+  List.filled_by(della_casa(tab).size, i => {
+    tab.click("Menu")
+    tab.click(css(plate_button(i)))
+    card(tab)
+  })
 }
 
 pub fn with_solo() -> BrowserTab {
@@ -126,15 +139,6 @@ pub fn with_solo() -> BrowserTab {
   tab.set_reduced_motion(true)
   serve(tab, solo, "Solo")
   tab
-}
-
-// Chooses each plate of Della Casa in turn, and reads its card.
-pub fn cards(tab: BrowserTab) -> List<Text> {
-  List.filled_by(della_casa(tab).size, i => {
-    tab.click("Menu")
-    tab.click(css(".homemade > :nth-child({i + 1}) .name"))
-    card(tab).replace(", 0 turns, best –", "")
-  })
 }
 
 // Presses Remove under a plate, and gives this answer. It leaves the menu closed.

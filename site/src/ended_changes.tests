@@ -1,8 +1,8 @@
 // A change that has ended stays ended, whichever tab ended it.
 import test_tabs { BrowserTab }
 import ./cook {
-  cards, draft, enter_kitchen, heading, key_of, lay, link_to, open_link, press_change, press_serve,
-  remove, serve, set_draft, start_afresh, with_solo,
+  choose_each, draft, enter_kitchen, heading, key_of, lay, link_to, open_link, press_change,
+  press_serve, remove, serve, set_draft, start_afresh, unplayed, with_solo,
 }
 import ./player { inner, outer, sit_down, twist }
 import ./rules/code { code_of }
@@ -34,7 +34,7 @@ test "Undo doesn't bring back a change of a plate that another tab removed, and 
     and one.value("Name") == "Other"
   press_serve(one)
   for tab in [one, other] {
-    expect cards(tab) == ["Other, par 1", "Solo, par 2, 0 turns, best 2"]
+    expect choose_each(tab) == [unplayed("Other", 1), "Solo, par 2, 0 turns, best 2"]
   }
 }
 
@@ -48,7 +48,7 @@ test "Undo still brings back a change when another tab has removed a different p
   one.click("Undo")
   expect heading(one) == "Changing Solo"
   press_serve(one)
-  expect cards(one) == ["Other, par 1"]
+  expect choose_each(one) == [unplayed("Other", 1)]
 }
 
 test "nor does a tab that slept through the removal and the link bring the change back" {
@@ -69,7 +69,7 @@ test "nor does a tab that slept through the removal and the link bring the chang
   }
 
   press_serve(tab)
-  expect cards(tab) == ["Other, par 1", "Solo, par 2"]
+  expect choose_each(tab) == [unplayed("Other", 1), unplayed("Solo", 2)]
 }
 
 test "a removal ends a change whose draft storage had no room for" {
@@ -82,7 +82,7 @@ test "a removal ends a change whose draft storage had no room for" {
   open_link(other, link_to(solo, "Solo"))
   expect heading(one) == "The Kitchen"
   press_serve(one)
-  expect cards(one) == ["Other, par 1", "Solo, par 2"]
+  expect choose_each(one) == [unplayed("Other", 1), unplayed("Solo", 2)]
 }
 
 test "a tab that slept through another's starting afresh replaces nothing" {
@@ -93,7 +93,9 @@ test "a tab that slept through another's starting afresh replaces nothing" {
   change_solo_to_other(tab)
   tab.store(:local, "noodles-draft", newer, is_heard: false)
   press_serve(tab)
-  expect heading(tab) == "The Kitchen" and draft(tab) == bare and cards(tab) == ["Solo, par 2"]
+  expect heading(tab) == "The Kitchen"
+    and draft(tab) == bare
+    and choose_each(tab) == [unplayed("Solo", 2)]
 }
 
 test "a change of an unsaved plate goes on when another tab saves that plate" {
@@ -106,7 +108,7 @@ test "a change of an unsaved plate goes on when another tab saves that plate" {
   open_link(other, link_to(solo, "Theirs"))
   expect heading(one) == "Changing Theirs"
   press_serve(one)
-  for tab in [one, other] { expect cards(tab) == ["Other, par 1"] }
+  for tab in [one, other] { expect choose_each(tab) == [unplayed("Other", 1)] }
 }
 
 test "a change that was saved before plates had stamps goes on, until its plate is removed" {
@@ -133,6 +135,6 @@ test "a change that was saved before plates had stamps goes on, until its plate 
   enter_kitchen(tab)
   expect heading(tab) == if is_removed { "The Kitchen" } else { "Changing Solo" }
   press_serve(tab)
-  expect cards(tab).join("; ")
-    == if is_removed { "Bare, par 1; Solo, par 2" } else { "Bare, par 1" }
+  expect choose_each(tab)
+    == if is_removed { [unplayed("Bare", 1), unplayed("Solo", 2)] } else { [unplayed("Bare", 1)] }
 }

@@ -1,8 +1,8 @@
 // Sending a plate to a friend.
 import test_tabs { BrowserTab, becomes_true, css, wait }
 import ./cook {
-  all_stored, card, della_casa, draft, enter_kitchen, link_to, notice, open_link, remove, serve,
-  set_draft, tasting,
+  all_stored, card, della_casa, draft, enter_kitchen, first_table, link_to, notice, open_link,
+  remove, serve, set_draft, tasting, unplayed,
 }
 import ./play/copier { Copier }
 import ./player { hold, inner, news, order, outer, sit_down, twist }
@@ -13,7 +13,6 @@ import ./rules/notation { write_plate }
 with test_tabs
 
 const site = "https://page.test"
-const first_table = "Table for Two, par 2, 0 turns, best –"
 const refused = "That link isn't a plate we can serve."
 const slow_plate = write_plate(dishes[14].puzzle.plate)
 
@@ -34,7 +33,7 @@ test "a link opens the plate that was served, under its name, and only once" {
   tab = sit_down(zone: "Europe/Rome")
   tab.set_reduced_motion(true)
   open_link(tab, link)
-  expect card(tab) == "{name}, par 4, 0 turns, best –" and tab.address() == "/"
+  expect card(tab) == unplayed(name, 4) and tab.address() == "/"
   twist(tab, inner, 6.0)
   open_link(tab, link)
   expect card(tab) == "{name}, par 4, 1 turns, best –"
@@ -101,7 +100,7 @@ test "a plate that's removed has no score or game when its link is opened again"
   tab.reload()
   expect card(tab) == first_table and della_casa(tab).is_empty()
   open_link(tab, link_to(solo, "Solo"))
-  expect card(tab) == "Solo, par 2, 0 turns, best –"
+  expect card(tab) == unplayed("Solo", 2)
 }
 
 test "a link leaves the draft alone, and takes a held ring out of the hand" {
@@ -114,7 +113,7 @@ test "a link leaves the draft alone, and takes a held ring out of the hand" {
   hold(tab, outer, 1.0)
   expect becomes_true(9s, () => notice(tab) == "")
   tab.pointer_up()
-  expect card(tab) == "Slow, par 6, 0 turns, best –"
+  expect card(tab) == unplayed("Slow", 6)
   enter_kitchen(tab)
   expect draft(tab) == pair and tab.value("Name") == "Mine"
 }

@@ -116,5 +116,9 @@ pub fn read_hint(tab: BrowserTab) -> Hint {
   words = news(tab)
   depth = rings.find_where(ring => words.starts_with("Twist the {ring} ")) else panic("{words}")
   [notches, promised_turns] = numbers_in(words) else panic("{words}")
-  Hint { depth, notches: if words.contains(" clockwise.") { notches } else { -notches }, promised_turns }
+  Hint {
+    depth,
+    notches: if words.contains(" clockwise.") { notches } else { -notches },
+    promised_turns,
+  }
 }

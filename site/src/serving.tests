@@ -2,7 +2,7 @@
 import test_tabs { becomes_true, css, wait }
 import ./cook {
   card, cook, della_casa, draft, enter_kitchen, lay, press_serve, serve, set_draft, start_afresh,
-  tasting,
+  tasting, unplayed,
 }
 import ./player { inner, marks, news, order, outer, party, press_all, sit_down, twist }
 import ./rules/helpers { pair, solo }
@@ -23,7 +23,7 @@ test "a plate is cooked, served and played, and its stars don't count toward the
   tab.reload()
   enter_kitchen(tab)
   press_serve(tab)
-  expect card(tab) == "Solo, par 2, 0 turns, best –"
+  expect card(tab) == unplayed("Solo", 2)
   tab.click("Hint")
   expect news(tab).ends_with("You can finish in 2 more turns.")
 
@@ -80,7 +80,7 @@ test "a fork reaches over a gap that was cooked in, and a blank name becomes My 
   set_time_limit(120s)
   tab = sit_down()
   serve(tab, solo.replace("─", "."), "  ")
-  expect card(tab) == "My plate, par 1, 0 turns, best –"
+  expect card(tab) == unplayed("My plate", 1)
   twist(tab, inner, 4.0)
   expect party(tab) == ["Alba is fed"]
 }
@@ -101,7 +101,7 @@ test "the chef can give up on a draft, and a copy of a standard dish is a separa
   expect becomes_true(60s, () => news(tab) == "The chef can't tell if this can be finished.")
   tab.click("Undo")
   press_serve(tab)
-  expect card(tab) == "My plate, par 6, 0 turns, best –"
+  expect card(tab) == unplayed("My plate", 6)
   expect marks(tab) == ["The Last Noodle: 1 turn in"]
 }
 
@@ -134,7 +134,7 @@ test "the page responds during a tasting, and an edit or leaving calls it off" {
       == (way == "cursor")
   }
 
-  expect card(tab) == "cursor, par 6, 0 turns, best –"
+  expect card(tab) == unplayed("cursor", 6)
 }
 
 test "plates that share a name have their own scores and games, and a reload opens on one" {
@@ -146,7 +146,7 @@ test "plates that share a name have their own scores and games, and a reload ope
   serve(tab, solo, "Table for Two")
   serve(tab, pair, "Table for Two")
   expect della_casa(tab) == ["Table for Two 0 of 3 stars"; 2]
-  expect card(tab) == "Table for Two, par 4, 0 turns, best –"
+  expect card(tab) == unplayed("Table for Two", 4)
 
   twist(tab, inner, 6.0)
   twist(tab, outer, 2.0)
@@ -162,7 +162,7 @@ test "plates that share a name have their own scores and games, and a reload ope
   tab.click("See the menu")
   expect tab.count(css(".dish[aria-current=true]")) == 1
   tab.click(css(".homemade > :nth-child(2) .name"))
-  expect card(tab) == "Table for Two, par 2, 0 turns, best –"
+  expect card(tab) == unplayed("Table for Two", 2)
   tab.click("Menu")
   tab.click(css(".dishes .name", text: "Table for Two"))
   expect card(tab) == "Table for Two, par 2, 0 turns, best 2"

@@ -1,6 +1,9 @@
 // Homemade plates when they're removed, and when storage is damaged, full or shared.
 import test_tabs { becomes_true }
-import ./cook { all_stored, card, della_casa, enter_kitchen, notice, remove, serve, set_draft }
+import ./cook {
+  all_stored, card, della_casa, enter_kitchen, first_table, notice, remove, serve, set_draft,
+  unplayed,
+}
 import ./player { hold, inner, order, outer, sit_down, three_rings, twist }
 import ./rules/code { code_of }
 import ./rules/helpers { draft_of, pair, solo }
@@ -8,8 +11,6 @@ import ./rules/menu { dishes }
 import ./rules/notation { write_plate }
 
 with test_tabs
-
-const first_table = "Table for Two, par 2, 0 turns, best –"
 
 test "Remove forgets one plate, with its score and game, and leaves the rest" {
   set_time_limit(240s)
@@ -105,7 +106,7 @@ test "when storage is full, a plate lasts for this visit, and the card says so" 
   tab.set_storage_full(true)
   enter_kitchen(tab)
   tab.click("Serve")
-  expect card(tab) == "Solo, par 2, 0 turns, best –" and notice(tab) == warning
+  expect card(tab) == unplayed("Solo", 2) and notice(tab) == warning
 
   twist(tab, inner, 1.0)
   order(tab, "Pair")

@@ -1,8 +1,9 @@
 // Two tabs add, change and remove plates at random, beside a plain model of Della Casa.
 import random
-import test_tabs { BrowserTab, css }
+import test_tabs { BrowserTab }
 import ./cook {
-  enter_kitchen, heading, lay, link_to, open_link, press_change, press_serve, remove, start_afresh,
+  della_casa, enter_kitchen, heading, lay, link_to, open_link, press_change, press_serve, remove,
+  start_afresh,
 }
 import ./player { news, outer, sit_down }
 import ./rules/helpers { solo }
@@ -20,13 +21,6 @@ fn two_tabs() -> List<BrowserTab> {
   tabs: List<BrowserTab> = [sit_down(), sit_down()]
   for tab in tabs { tab.set_reduced_motion(true) }
   tabs
-}
-
-fn listed(tab: BrowserTab) -> List<Text> {
-  tab.click("Menu")
-  names = tab.texts(css(".homemade .name")).sorted()
-  tab.click("Close")
-  names
 }
 
 // Each plate's name, in storage and in the tabs that had no room to save it.
@@ -90,7 +84,8 @@ test "a tab lists the saved plates and its own new ones, however storage fills a
     }
 
     for i, one in tabs {
-      expect listed(one) == [0, 1, 2].filter_map(it => model.name(i, it)).sorted()
+      names = [0, 1, 2].filter_map(it => model.name(i, it))
+      expect della_casa(one).sorted() == names.map(name => "{name} 0 of 3 stars").sorted()
     }
   }
 }
