@@ -346,14 +346,14 @@ test "the special follows the player's own date, and the hints finish it in par"
   set_time_limit(120s)
 
   // These two zones are 25 hours apart, so they never have the same date.
-  east = sit_down(zone: "Pacific/Kiritimati")
+  east = sit_down(browser: "east", zone: "Pacific/Kiritimati")
   expect order_special(east) == "1 Mar 2027 Special"
 
   // The page cooks the plate that special.tests has for that date.
   east.click("Hint")
   expect news(east) == "Twist the inner ring 1 notch clockwise. You can finish in 5 more turns."
   east.close()
-  tab = sit_down(zone: "Pacific/Pago_Pago")
+  tab = sit_down(browser: "west", zone: "Pacific/Pago_Pago")
   expect order_special(tab) == "28 Feb 2027 Special"
 
   for _ in 0..6 {

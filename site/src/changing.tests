@@ -195,9 +195,8 @@ test "a new link has the new name, and an earlier one renames nothing" {
   expect card(tab) == unplayed("Solo", 2) and choose_each(tab) == [unplayed("Solo", 2)]
   tab.close()
 
-  // Each of these is another browser, with nothing saved.
-  for (zone, link, name) in [("Europe/Rome", later, "Solo"), ("Asia/Tokyo", earlier, "Sloo")] {
-    friend = sit_down(zone: zone)
+  for (link, name) in [(later, "Solo"), (earlier, "Sloo")] {
+    friend = sit_down(browser: "friend of {name}")
     open_link(friend, link)
     expect card(friend) == unplayed(name, 2)
     friend.close()

@@ -6,9 +6,7 @@ import ./cook {
 }
 import ./player { hold, inner, news, order, outer, sit_down, twist }
 import ./rules/code { code_of }
-import ./rules/helpers { bare, draft_of, pair, solo }
-import ./rules/menu { dishes }
-import ./rules/notation { write_plate }
+import ./rules/helpers { bare, draft_of, pair, slow_to_taste, solo }
 
 with test_tabs
 
@@ -159,7 +157,7 @@ test "a change that's called off does nothing, and two tabs that serve it at onc
   set_time_limit(300s)
   one = with_solo()
   serve(one, pair, "Pair")
-  set_draft(one, write_plate(dishes[14].puzzle.plate), name: "Slow", original: solo)
+  set_draft(one, slow_to_taste, name: "Slow", original: solo)
   enter_kitchen(one)
   one.click("Serve")
   expect news(one) == tasting

@@ -6,7 +6,7 @@ import ./cook {
 }
 import ./play/copier { Copier }
 import ./player { hold, inner, news, order, outer, sit_down, twist }
-import ./rules/helpers { pair, solo }
+import ./rules/helpers { pair, slow_to_taste, solo }
 import ./rules/menu { dishes }
 import ./rules/notation { write_plate }
 
@@ -14,7 +14,6 @@ with test_tabs
 
 const site = "https://page.test"
 const refused = "That link isn't a plate we can serve."
-const slow_plate = write_plate(dishes[14].puzzle.plate)
 
 fn copied(tab: BrowserTab) -> Text { tab.copied() else panic("nothing was copied") }
 
@@ -29,8 +28,7 @@ test "a link opens the plate that was served, under its name, and only once" {
   link = copied(mine)[site.size..]
   mine.close()
 
-  // This is another browser, with nothing saved.
-  tab = sit_down(zone: "Europe/Rome")
+  tab = sit_down(browser: "friend")
   tab.set_reduced_motion(true)
   open_link(tab, link)
   expect card(tab) == unplayed(name, 4) and tab.address() == "/"
@@ -108,7 +106,7 @@ test "a link leaves the draft alone, and takes a held ring out of the hand" {
   tab = sit_down()
   set_draft(tab, pair, name: "Mine")
   enter_kitchen(tab)
-  tab.visit(link_to(slow_plate, "Slow"))
+  tab.visit(link_to(slow_to_taste, "Slow"))
   expect notice(tab) == tasting and card(tab) == first_table
   hold(tab, outer, 1.0)
   expect becomes_true(9s, () => notice(tab) == "")
@@ -122,7 +120,7 @@ test "choosing a dish, or going to the kitchen, calls off a link's tasting" {
   set_time_limit(240s)
   tab = sit_down()
   tab.set_reduced_motion(true)
-  tab.visit(link_to(slow_plate, "Slow"))
+  tab.visit(link_to(slow_to_taste, "Slow"))
   expect notice(tab) == tasting
   if each(false, true) { order(tab, "Bella Notte") } else { enter_kitchen(tab) }
   wait(3s)

@@ -10,9 +10,10 @@ pub const inner = 152.0
 // The same on a plate that has three, from the rim inward.
 pub const three_rings: List<F64> = [306.0, 218.0, 130.0]
 
+// Opens a tab. Tabs share their storage, unless they're in different browsers.
 // Every frame is really painted, so a small window and a low frame rate keep the tests quick.
-pub fn sit_down(zone: Str = "UTC") -> BrowserTab {
-  tab = open_blank_tab(browser: zone)
+pub fn sit_down(browser: Str = "mine", zone: Str = "UTC") -> BrowserTab {
+  tab = open_blank_tab(browser: browser)
   tab.set_time_zone(zone)
   tab.resize(900, 600)
   tab.visit("/")

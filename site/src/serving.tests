@@ -5,7 +5,7 @@ import ./cook {
   tasting, unplayed,
 }
 import ./player { inner, marks, news, order, outer, party, press_all, sit_down, twist }
-import ./rules/helpers { pair, solo }
+import ./rules/helpers { pair, slow_to_taste, solo }
 import ./rules/menu { dishes }
 import ./rules/notation { write_plate }
 
@@ -110,10 +110,9 @@ test "the page responds during a tasting, and an edit or leaving calls it off" {
   tab = sit_down()
   tab.set_reduced_motion(true)
 
-  // Left alone, this is served within three seconds, as the end of the test shows.
-  slow_plate = write_plate(dishes[14].puzzle.plate)
+  // Moving the cursor calls nothing off, so it shows that three seconds is long enough to wait.
   for way in ["tile", "name", "undo", "other tab", "back", "menu", "cursor"] {
-    set_draft(tab, slow_plate)
+    set_draft(tab, slow_to_taste)
     enter_kitchen(tab)
     tab.type("Name", way)
     tab.click("Serve")

@@ -1,12 +1,12 @@
 // Homemade plates when they're removed, and when storage is damaged, full or shared.
 import test_tabs { becomes_true }
 import ./cook {
-  all_stored, card, della_casa, enter_kitchen, first_table, notice, remove, serve, set_draft,
-  unplayed,
+  all_stored, card, della_casa, enter_kitchen, first_table, key_of, notice, remove, serve,
+  set_draft, unplayed,
 }
 import ./player { hold, inner, order, outer, sit_down, three_rings, twist }
 import ./rules/code { code_of }
-import ./rules/helpers { draft_of, pair, solo }
+import ./rules/helpers { draft_of, pair, slow_to_taste, solo }
 import ./rules/menu { dishes }
 import ./rules/notation { write_plate }
 
@@ -48,7 +48,7 @@ test "two tabs that are tasting at once don't lose each other's plates" {
   set_time_limit(240s)
   (one, other) = (sit_down(), sit_down())
   enter_kitchen(one)
-  set_draft(one, write_plate(dishes[14].puzzle.plate), name: "Slow")
+  set_draft(one, slow_to_taste, name: "Slow")
   enter_kitchen(other)
   one.click("Serve")
   other.click("Serve")
@@ -64,7 +64,7 @@ test "two tabs that are tasting at once don't lose each other's plates" {
 test "a tab that slept through another's save keeps that plate, and its name" {
   set_time_limit(180s)
   tab = sit_down()
-  key = "noodles-plate/{code_of(draft_of(solo))}"
+  key = key_of(solo)
   serve(tab, solo, "First")
   text = tab.stored(:local, key)
   remove(tab, "First")
@@ -81,9 +81,8 @@ test "a damaged plate is ignored, at no cost to the others" {
   serve(tab, pair, "Pair")
   twist(tab, inner, 6.0)
   serve(tab, solo, "Solo")
-  key = "noodles-plate/{code_of(draft_of(solo))}"
-  of_pair =
-    tab.stored(:local, "noodles-plate/{code_of(draft_of(pair))}") else panic("it's not saved")
+  key = key_of(solo)
+  of_pair = tab.stored(:local, key_of(pair)) else panic("it's not saved")
   tab.store(:local, "noodles-plate/nonsense", of_pair)
   for damaged in ["nonsense", of_pair] {
     tab.store(:local, "noodles", `{"last_dish":"casa/` + code_of(draft_of(solo)) + `"}`)

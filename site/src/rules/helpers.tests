@@ -1,7 +1,8 @@
 import codec
 import sha256
 import ./draft { Draft }
-import ./notation { read_plate }
+import ./menu { dishes }
+import ./notation { read_plate, write_plate }
 import ./plate { Plate }
 
 pub fn plate_of(text: Str) -> Plate {
@@ -28,3 +29,6 @@ pub const pair = """
   """
 
 pub const bare = solo.replace("─", ".")
+
+// Its par is 6. Tasting it takes long enough for a test to act meanwhile, and under three seconds.
+pub const slow_to_taste = write_plate(dishes[14].puzzle.plate)
