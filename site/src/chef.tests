@@ -1,10 +1,60 @@
-// Silence on the card means that the plate can still be finished, so the chef has to speak up.
-import test_tabs { BrowserTab, becomes_true, css }
-import ./player { news, order, press_all, read_hint, sit_down, turns, twist_by_keys }
+// The chef's hints, warnings of a dead end, and what's said when the search gives up.
+import test_tabs { BrowserTab, becomes_true, css, wait }
+import ./player {
+  color, inner, news, order, outer, party, press_all, read_hint, sit_down, turns, twist,
+  twist_by_keys,
+}
 
 with test_tabs
 
+const dead_end = "What's left can't feed everyone now. Undo, and try another way."
 const cannot_tell = "The chef can't tell if this can still be finished."
+
+test "hints follow the recipe, and find a new way once the player has left it" {
+  tab = sit_down()
+  tab.click("Hint")
+  expect news(tab) == "Twist the outer ring 3 notches clockwise. You can finish in 2 more turns."
+  expect color(tab, 3.0, outer + 46.0) == "#ffffff"
+  twist(tab, outer, 3.0)
+  expect news(tab) == "Slurp! That fed Basil."
+
+  // The recipe's last twist is 4 notches, and this makes 1 of them.
+  twist(tab, inner, 1.0)
+  tab.click("Hint")
+  wait(1s)
+  expect news(tab) == "Twist the inner ring 3 notches clockwise. You can finish in 1 more turn."
+
+  // A hint isn't given again unless it's asked for.
+  tab.click("Restart")
+  expect news(tab).starts_with("Drag a ring") and color(tab, 3.0, outer + 46.0) != "#ffffff"
+}
+
+test "the player is told when a slurp has left someone with no way to eat" {
+  tab = sit_down()
+  order(tab, "Two for One")
+  twist(tab, inner, -3.0)
+  expect news(tab).starts_with("Slurp!")
+  expect becomes_true(4s, () => news(tab) == dead_end)
+  tab.click("Hint")
+  expect news(tab) == dead_end
+  tab.click("Undo")
+  twist(tab, outer, 1.0)
+  expect news(tab).starts_with("A slide can finish")
+  twist(tab, outer, -3.0)
+  expect party(tab) == ["Alba is fed", "Basil is fed"] and news(tab).contains("and the slide fed")
+}
+
+test "the chef warns of a dead end in a game that's brought back" {
+  set_time_limit(120s)
+  tab = sit_down()
+  order(tab, "Two for One")
+  twist(tab, inner, -3.0)
+  order(tab, "Table for Two")
+  order(tab, "Two for One")
+  expect becomes_true(4s, () => news(tab) == dead_end)
+  tab.reload()
+  expect becomes_true(4s, () => news(tab) == dead_end)
+}
 
 // Inner by 1, the third ring in by 4, the second ring in by 3 and outer by 2, which is a dead end.
 const stumping_keys = "down down down down right enter up right right right right enter "
@@ -19,6 +69,7 @@ fn sit_at_the_last_noodle() -> BrowserTab {
 
 fn comes_to_say(tab: BrowserTab, words: Str) -> Bool { becomes_true(30s, () => news(tab) == words) }
 
+// Silence on the card means that the plate can still be finished, so the chef has to speak up.
 test "a chef who gives up says so unasked, after the news, and in answer to Hint" {
   set_time_limit(180s)
   tab = sit_at_the_last_noodle()

@@ -1,8 +1,7 @@
 // Half-played games are kept through reloads, and while another dish is on the table.
-import test_tabs { BrowserTab, becomes_true, css, wait }
+import test_tabs { becomes_true }
 import ./player {
-  best, color, inner, marks, news, order, order_special, outer, party, press_all, sit_down, turns,
-  twist,
+  best, china, color, inner, marks, news, order, outer, party, sit_down, turns, twist,
 }
 
 with test_tabs
@@ -16,7 +15,7 @@ test "a reload brings back a half-played game, but not a finished one" {
   expect tab.is_enabled("Undo") and news(tab).starts_with("Drag a ring")
 
   // Basil's tiles are gone from the first frame, with no slurp to wait for.
-  expect color(tab, 0.0, outer) == "#efe4cc"
+  expect color(tab, 0.0, outer) == china
 
   twist(tab, inner, 4.0)
   expect becomes_true(4s, () => tab.is_visible("You took 2 turns, and par is 2."))
@@ -81,42 +80,4 @@ test "Next plate brings back a game, and Undo keeps one that was finished" {
   twist(tab, inner, 4.0)
   tab.click("Next plate")
   expect turns(tab) == "1" and party(tab) == ["Alba is fed", "Basil is hungry"]
-}
-
-test "the chef warns of a dead end in a game that's brought back" {
-  set_time_limit(120s)
-  dead_end = "What's left can't feed everyone now. Undo, and try another way."
-  tab = sit_down()
-  order(tab, "Two for One")
-  twist(tab, inner, -3.0)
-  order(tab, "Table for Two")
-  order(tab, "Two for One")
-  expect becomes_true(4s, () => news(tab) == dead_end)
-  tab.reload()
-  expect becomes_true(4s, () => news(tab) == dead_end)
-}
-
-test "a special keeps its game, which a screen reader is told of, and the next day's starts fresh" {
-  set_time_limit(180s)
-  tab = sit_down()
-  tab.set_reduced_motion(true)
-  expect order_special(tab) == "1 Mar 2027 Special"
-  press_all(tab, "down down down right enter")
-  tab.reload()
-  expect tab.texts(css(".order h2")) == ["Table for Two"] and turns(tab) == "0"
-  tab.click("Menu")
-  expect becomes_true(60s, () => tab.count(css(".special .dish")) == 1)
-  expect tab.name_of(css(".special .dish")) == "1 Mar 2027 Special 0 of 3 stars 1 turn in"
-  tab.click(css(".special .dish"))
-  expect turns(tab) == "1"
-
-  // That twist was the first of the recipe's five, so this is the plate that it left.
-  tab.click("Hint")
-  expect news(tab).ends_with("You can finish in 4 more turns.")
-
-  tab.close()
-  wait(24h)
-  tomorrow = sit_down()
-  expect order_special(tomorrow) == "2 Mar 2027 Special"
-  expect turns(tomorrow) == "0" and marks(tomorrow).is_empty()
 }

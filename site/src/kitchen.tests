@@ -1,7 +1,9 @@
 // Cooking a draft.
 import test_tabs { css, open_blank_tab, wait }
 import ./cook { chosen, cook, draft, enter_kitchen, lay, seat, start_afresh }
-import ./player { canvas, color, inner, order, outer, press_all, sit_down, spot, turns, twist }
+import ./player {
+  canvas, color, green, inner, order, outer, pasta, press_all, sit_down, spot, turns, twist,
+}
 import ./rules/helpers { solo }
 import ./rules/menu { dishes }
 import ./rules/notation { write_plate }
@@ -34,12 +36,12 @@ test "a fork's noodle has its color, and a finished one isn't eaten" {
   enter_kitchen(tab)
   lay(tab, 2, outer, "│")
   lay(tab, 2, inner, "B^")
-  expect color(tab, 2.0, outer) == "#f6d585"
+  expect color(tab, 2.0, outer) == pasta
   seat(tab, 2, "Basil")
   wait(3s)
-  expect color(tab, 2.0, outer) == "#8fe05a"
+  expect color(tab, 2.0, outer) == green
   seat(tab, 2, "Nobody")
-  expect color(tab, 2.0, outer) == "#f6d585"
+  expect color(tab, 2.0, outer) == pasta
 }
 
 test "Undo takes back each edit, a run of typing, and starting afresh" {

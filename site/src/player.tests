@@ -45,6 +45,11 @@ pub fn twist(tab: BrowserTab, radius: F64, notches: F64) {
   tab.pointer_up()
 }
 
+pub const pasta = "#f6d585"
+pub const green = "#8fe05a"
+pub const china = "#efe4cc"
+pub const lit_sauce = "#e8642c"
+
 pub fn color(tab: BrowserTab, notches: F64, radius: F64) -> Text {
   wait(200ms)
   (x, y) = spot(tab, notches, radius)

@@ -1,12 +1,98 @@
-// Best scores and the last dish, when some of what's saved is damaged.
+// Best scores, stars and the last dish, with other tabs and with damage to what's saved.
 import json
 import random
-import test_tabs { BrowserTab, css }
+import test_tabs { BrowserTab, css, wait }
 import ./cook { card }
-import ./player { best, inner, order, outer, sit_down, twist }
+import ./player { best, inner, order, outer, party, sit_down, turns, twist }
 import ./rules/menu { dishes }
 
 with test_tabs
+
+test "the bill shows the stars, and only the best score is kept" {
+  set_time_limit(120s)
+  tab = sit_down()
+  expect best(tab) == "–"
+  for (radius, notches) in [(outer, 3.0), (inner, 1.0), (inner, 3.0)] {
+    twist(tab, radius, notches)
+  }
+
+  wait(3s)
+  expect tab.texts(css(".bill p")) == ["You took 3 turns, and par is 2."]
+  expect tab.attribute(css(".bill .stars"), "aria-label") == "2 of 3 stars" and best(tab) == "3"
+
+  // A finished plate can't be twisted.
+  twist(tab, 330.0, 1.0)
+  expect turns(tab) == "3"
+
+  tab.click("Try again")
+  for (radius, notches) in [(outer, 3.0), (inner, 4.0)] { twist(tab, radius, notches) }
+  tab.click("Undo")
+  for (radius, notches) in [(inner, 1.0), (inner, 3.0)] { twist(tab, radius, notches) }
+  wait(3s)
+  expect turns(tab) == "3" and best(tab) == "2"
+
+  tab.click("Next plate")
+  expect tab.is_disabled("Undo")
+  tab.reload()
+  expect tab.texts(css(".order h2")) == ["Meet Me Halfway"] and tab.texts(css("#par")) == ["3"]
+  expect best(tab) == "–" and tab.is_disabled("Undo")
+  tab.click("Menu")
+  expect tab.is_visible("3 of 60 stars") and tab.count(css(".dish .earned")) == 3
+}
+
+test "scores that another tab has only just saved aren't lost or made worse" {
+  tab = sit_down()
+  for (radius, notches) in [(outer, 3.0), (inner, 1.0)] { twist(tab, radius, notches) }
+  tab.store(
+    :local,
+    "noodles",
+    `{"fewest_turns":{"Table for Two":2,"Bella Notte":7}}`,
+    is_heard: false,
+  )
+  twist(tab, inner, 3.0)
+  expect party(tab) == ["Alba is fed", "Basil is fed"] and turns(tab) == "3"
+  tab.reload()
+  expect best(tab) == "2"
+  order(tab, "Bella Notte")
+  expect best(tab) == "7"
+}
+
+test "saved scores that can't be read are ignored" {
+  tab = sit_down()
+  tab.store(:local, "noodles", "\{\"last_dish\": 7")
+  tab.reload()
+  expect tab.texts(css(".order h2")) == ["Table for Two"]
+}
+
+test "a saved score below par counts as none, and the next finished game replaces it" {
+  tab = sit_down()
+  tab.store(
+    :local,
+    "noodles",
+    `{"fewest_turns":{"Table for Two":-3,"Bella Notte":1,"Meet Me Halfway":4}}`,
+  )
+  tab.reload()
+  for (dish, shown, stars) in [
+    ("Bella Notte", "–", 0), ("Meet Me Halfway", "4", 2), ("Table for Two", "–", 0),
+  ] {
+    order(tab, dish)
+    expect best(tab) == shown
+    tab.click("Menu")
+    expect tab.count(css(".dish[aria-current=true] .earned")) == stars
+    expect tab.is_visible("2 of 60 stars")
+    tab.click("Close")
+  }
+
+  for (radius, notches) in [(outer, 3.0), (inner, 1.0), (inner, 3.0)] {
+    twist(tab, radius, notches)
+  }
+
+  expect best(tab) == "3"
+  tab.reload()
+  expect best(tab) == "3"
+  tab.click("Menu")
+  expect tab.is_visible("4 of 60 stars")
+}
 
 fn open_with(saved: Str) -> BrowserTab {
   tab = sit_down()

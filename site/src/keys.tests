@@ -1,9 +1,64 @@
-// Whatever has lit a ring, the keys act on the one that the player can see is lit.
+// Playing by the keys. Whatever has lit a ring, they act on the one that the player can see is lit.
 import random
-import test_tabs { BrowserTab, wait }
-import ./player { color, news, order, point_at, press_all, sit_down, turns }
+import test_tabs { BrowserTab, becomes_true, css, wait }
+import ./player { color, hold, lit_sauce, news, order, outer, point_at, press_all, sit_down, turns }
 
 with test_tabs
+
+test "a plate can be finished with the keys, even while a button has the focus" {
+  tab = sit_down()
+  tab.focus("Menu")
+  press_all(tab, "right right right")
+  expect news(tab) == "Enter twists the outer ring 3 notches clockwise. Let go to feed Basil."
+  press_all(tab, "enter down down left left left left enter")
+  expect turns(tab) == "2" and tab.count(css("dialog")) == 0
+  expect becomes_true(3s, () => tab.is_focused("Next plate"))
+  tab.press("enter")
+  expect tab.texts(css(".order h2")) == ["Meet Me Halfway"]
+}
+
+test "Enter presses the focused button once the keys have brought a ring back" {
+  tab = sit_down()
+  for route in ["right left", "right ".repeat(8)] {
+    tab.focus("Menu")
+    press_all(tab, "{route} enter")
+    expect tab.count(css("dialog")) == 1 and turns(tab) == "0"
+    tab.click("Close")
+  }
+
+  tab.focus("Menu")
+  press_all(tab, "right right right enter")
+  expect tab.count(css("dialog")) == 0 and turns(tab) == "1"
+}
+
+test "a held ring is put back by Escape, by choosing another, by Undo or by opening a dialog" {
+  tab = sit_down()
+  press_all(tab, "right escape enter right down enter")
+  expect turns(tab) == "0"
+  press_all(tab, "left enter left z enter")
+  expect turns(tab) == "0"
+
+  hold(tab, outer, 3.0)
+  expect news(tab) == "Let go to feed Basil."
+  tab.press("escape")
+  tab.pointer_up()
+  expect turns(tab) == "0"
+
+  tab.press("right")
+  tab.click("How to play")
+  tab.press("right")
+  tab.click("Close")
+  expect turns(tab) == "0" and news(tab).starts_with("Drag a ring")
+}
+
+test "the arrow keys twist the ring that a hint has lit" {
+  tab = sit_down()
+  order(tab, "Meet Me Halfway")
+  press_all(tab, "up h")
+  expect news(tab).starts_with("Twist the inner ring")
+  tab.press("right")
+  expect news(tab).starts_with("Enter twists the inner ring")
+}
 
 // The rings of a plate that has three, from the center out, each with a radius near its inner edge.
 const names: List<Text> = ["inner", "middle", "outer"]
@@ -12,7 +67,7 @@ const radii: List<F64> = [100.0, 188.0, 276.0]
 // This looks at a corner of a tile, where there's only sauce.
 fn lit_ring(tab: BrowserTab) -> Int? {
   for ring, radius in radii {
-    if color(tab, 0.33, radius) == "#e8642c" { return ring }
+    if color(tab, 0.33, radius) == lit_sauce { return ring }
   }
 
   none
@@ -60,7 +115,7 @@ test "a ring stays lit as the keys bring it back, and afterward" {
   tab.press("left")
 
   // The first look comes while the ring is still moving.
-  for _ in 0..4 { expect color(tab, 0.33, radii[1]) == "#e8642c" }
+  for _ in 0..4 { expect color(tab, 0.33, radii[1]) == lit_sauce }
   tab.press("right")
   expect news(tab).starts_with("Enter twists the middle ring 1 notch clockwise.")
 }
