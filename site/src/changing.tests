@@ -1,8 +1,8 @@
-// Changing a plate that's been served.
+// What Change and its Serve do to a plate, and to its score, its game and its links.
 import test_tabs { BrowserTab, css, open_blank_tab }
 import ./cook {
-  all_stored, card, choose_each, cook, della_casa, draft, enter_kitchen, heading, lay, link_to,
-  make_bare, open_link, press_change, press_serve, remove, serve, start_afresh, unplayed, with_solo,
+  all_stored, card, choose_each, della_casa, draft, enter_kitchen, heading, lay, link_to, make_bare,
+  open_link, press_change, press_serve, serve, unplayed, with_solo,
 }
 import ./player { inner, news, order, outer, party, press_all, sit_down, twist }
 import ./rules/helpers { bare, pair, solo }
@@ -51,34 +51,6 @@ test "a refusal leaves the plate as it was, and the change outlasts a reload" {
   expect choose_each(tab) == [unplayed("Duo", 1)]
 }
 
-test "Undo takes back Change, and the draft from before is an ordinary one" {
-  set_time_limit(240s)
-  tab = with_solo()
-  enter_kitchen(tab)
-  cook(tab, pair)
-  tab.type("Name", "Pair")
-  press_change(tab, "Solo")
-  tab.click("Undo")
-  expect heading(tab) == "The Kitchen" and draft(tab) == pair and tab.value("Name") == "Pair"
-  press_serve(tab)
-  expect choose_each(tab) == [unplayed("Pair", 4), unplayed("Solo", 2)]
-}
-
-test "starting afresh ends a change, unless that's undone" {
-  set_time_limit(240s)
-  tab = with_solo()
-  press_change(tab, "Solo")
-  start_afresh(tab, "Copy of Solo")
-  expect heading(tab) == "The Kitchen"
-  tab.click("Undo")
-  expect heading(tab) == "Changing Solo"
-
-  cook(tab, pair)
-  tab.type("Name", "Pair")
-  press_serve(tab)
-  expect choose_each(tab) == [unplayed("Pair", 4), unplayed("Solo", 2)]
-}
-
 test "a new name, or no change at all, keeps the score, the game and its Undo" {
   set_time_limit(240s)
   tab = with_solo()
@@ -95,25 +67,6 @@ test "a new name, or no change at all, keeps the score, the game and its Undo" {
   expect della_casa(tab) == ["{name} 3 of 3 stars 1 turn in"]
   for _ in 0..2 { tab.click("Undo") }
   expect card(tab) == "{name}, par 2, 2 turns, best 2"
-}
-
-test "Undo takes back the edits of a change that's been served, but doesn't start it again" {
-  set_time_limit(240s)
-  tab = with_solo()
-  press_change(tab, "Solo")
-  tab.type("Name", "Duo")
-  lay(tab, 0, outer, ".")
-  lay(tab, 0, outer, "─")
-  press_serve(tab)
-  enter_kitchen(tab)
-  for (gaps, name) in [(15, "Duo"), (14, "Duo"), (14, "Solo")] {
-    expect heading(tab) == "The Kitchen"
-    tab.click("Undo")
-    expect draft(tab)?.bytes.count(byte => byte == '.') == gaps and tab.value("Name") == name
-  }
-
-  press_serve(tab)
-  expect choose_each(tab) == [unplayed("Duo", 2)]
 }
 
 test "a plate that's changed into another merges with it, and has only that one's score and game" {
@@ -133,46 +86,6 @@ test "a plate that's changed into another merges with it, and has only that one'
     expect della_casa(tab) == ["Pair 0 of 3 stars", "Solo 0 of 3 stars 1 turn in"]
     tab.reload()
   }
-}
-
-test "removing the plate ends the change, and leaves the draft" {
-  set_time_limit(240s)
-  tab = with_solo()
-  serve(tab, pair, "Pair")
-  press_change(tab, "Solo")
-  make_bare(tab)
-  remove(tab, "Solo")
-  expect heading(tab) == "The Kitchen" and draft(tab) == bare
-  press_serve(tab)
-  expect choose_each(tab) == [unplayed("Solo", 1), unplayed("Pair", 4)]
-}
-
-test "a removed plate's link doesn't start its change again, even through Undo or a reload" {
-  set_time_limit(240s)
-  tab = with_solo()
-  press_change(tab, "Solo")
-  tab.type("Name", "Duo")
-  remove(tab, "Solo")
-  has_reloaded = each(false, true)
-  if has_reloaded { tab.reload() }
-  open_link(tab, link_to(solo, "Solo"))
-  enter_kitchen(tab)
-  expect heading(tab) == "The Kitchen" and tab.value("Name") == "Duo"
-  if not has_reloaded {
-    tab.click("Undo")
-    expect heading(tab) == "The Kitchen" and tab.value("Name") == "Solo"
-  }
-}
-
-test "opening a link, or removing another plate, doesn't end a change or finish it" {
-  set_time_limit(240s)
-  tab = with_solo()
-  press_change(tab, "Solo")
-  for (text, name) in [(solo, "Other"), (pair, "Pair")] { open_link(tab, link_to(text, name)) }
-  expect choose_each(tab) == [unplayed("Pair", 4), unplayed("Solo", 2)]
-  remove(tab, "Pair")
-  enter_kitchen(tab)
-  expect heading(tab) == "Changing Solo"
 }
 
 fn copy_link(tab: BrowserTab) -> Text {

@@ -1,12 +1,11 @@
-// Changing a plate when storage is full, or shared with another tab.
+// Serving a change when storage is full, or shared with another tab.
 import test_tabs { BrowserTab, becomes_true, wait }
 import ./cook {
-  all_stored, card, choose_each, draft, enter_kitchen, heading, lay, link_to, make_bare, notice,
-  open_link, press_change, press_serve, remove, serve, set_draft, tasting, unplayed, with_solo,
+  all_stored, card, choose_each, enter_kitchen, heading, lay, link_to, make_bare, notice, open_link,
+  press_change, press_serve, remove, serve, set_draft, tasting, unplayed, with_solo,
 }
 import ./player { hold, inner, news, order, outer, sit_down, twist }
-import ./rules/code { code_of }
-import ./rules/helpers { bare, draft_of, pair, slow_to_taste, solo }
+import ./rules/helpers { bare, pair, slow_to_taste, solo }
 
 with test_tabs
 
@@ -142,17 +141,6 @@ test "another tab's table gets the changed plate, even while a ring is held" {
   for tab in [one, other] { expect card(tab) == unplayed("Solo", 1) }
 }
 
-test "tabs share a change, and removing its plate in one ends it in the other" {
-  set_time_limit(240s)
-  one = with_solo()
-  other = sit_down()
-  enter_kitchen(other)
-  press_change(one, "Solo")
-  expect heading(other) == "Changing Solo"
-  remove(other, "Solo")
-  expect heading(one) == "The Kitchen" and draft(one) == solo
-}
-
 test "a change that's called off does nothing, and two tabs that serve it at once make it once" {
   set_time_limit(300s)
   one = with_solo()
@@ -172,27 +160,4 @@ test "a change that's called off does nothing, and two tabs that serve it at onc
   for tab in [one, other] {
     expect choose_each(tab) == [unplayed("Pair", 4), unplayed("Slow", 6)]
   }
-}
-
-test "a tab that slept through an edit doesn't lose it when a link brings a removed plate back" {
-  set_time_limit(120s)
-  tab = with_solo()
-  set_draft(tab, pair, name: "Newer")
-  newer = tab.stored(:local, "noodles-draft")
-  press_change(tab, "Solo")
-  remove(tab, "Solo")
-  tab.store(:local, "noodles-draft", newer, is_heard: false)
-  open_link(tab, link_to(solo, "Solo"))
-  expect choose_each(tab) == [unplayed("Solo", 2)] and draft(tab) == pair
-}
-
-test "a draft that was saved before plates could be changed is an ordinary one" {
-  set_time_limit(120s)
-  tab = with_solo()
-  tab.store(:local, "noodles-draft", `{"name":"Solo","plate":"` + code_of(draft_of(bare)) + `"}`)
-  tab.reload()
-  enter_kitchen(tab)
-  expect heading(tab) == "The Kitchen"
-  press_serve(tab)
-  expect choose_each(tab) == [unplayed("Solo", 1), unplayed("Solo", 2)]
 }

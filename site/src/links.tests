@@ -2,7 +2,7 @@
 import test_tabs { BrowserTab, becomes_true, css, wait }
 import ./cook {
   all_stored, card, della_casa, draft, enter_kitchen, first_table, link_to, notice, open_link,
-  remove, serve, set_draft, tasting, unplayed,
+  serve, set_draft, tasting, unplayed,
 }
 import ./play/copier { Copier }
 import ./player { hold, inner, news, order, outer, sit_down, twist }
@@ -78,27 +78,6 @@ test "a link that's cut short, unreadable or refused changes nothing" {
   twist(tab, outer, 1.0)
   tab.click("Undo")
   expect notice(tab) == ""
-}
-
-test "a plate that's removed has no score or game when its link is opened again" {
-  set_time_limit(240s)
-  tab = sit_down()
-  tab.set_reduced_motion(true)
-  open_link(tab, link_to(solo, "Solo"))
-  twist(tab, inner, 4.0)
-  twist(tab, outer, 6.0)
-  tab.click("Restart")
-  twist(tab, inner, 1.0)
-  stored = all_stored(tab)
-  remove(tab, "Solo", answer: "Keep it")
-  expect card(tab) == "Solo, par 2, 1 turns, best 2" and all_stored(tab) == stored
-
-  remove(tab, "Solo")
-  expect card(tab) == first_table and della_casa(tab).is_empty()
-  tab.reload()
-  expect card(tab) == first_table and della_casa(tab).is_empty()
-  open_link(tab, link_to(solo, "Solo"))
-  expect card(tab) == unplayed("Solo", 2)
 }
 
 test "a link leaves the draft alone, and takes a held ring out of the hand" {

@@ -5,7 +5,7 @@ import ./cook {
   tasting, unplayed,
 }
 import ./player { inner, marks, news, order, outer, party, press_all, sit_down, twist }
-import ./rules/helpers { pair, slow_to_taste, solo }
+import ./rules/helpers { slow_to_taste, solo }
 import ./rules/menu { dishes }
 import ./rules/notation { write_plate }
 
@@ -134,47 +134,4 @@ test "the page responds during a tasting, and an edit or leaving calls it off" {
   }
 
   expect card(tab) == unplayed("cursor", 6)
-}
-
-test "plates that share a name have their own scores and games, and a reload opens on one" {
-  set_time_limit(240s)
-  tab = sit_down()
-  tab.set_reduced_motion(true)
-  twist(tab, outer, 3.0)
-  twist(tab, inner, 4.0)
-  serve(tab, solo, "Table for Two")
-  serve(tab, pair, "Table for Two")
-  expect della_casa(tab) == ["Table for Two 0 of 3 stars"; 2]
-  expect card(tab) == unplayed("Table for Two", 4)
-
-  twist(tab, inner, 6.0)
-  twist(tab, outer, 2.0)
-  expect news(tab) == "Slurp! That fed Basil."
-  tab.reload()
-  expect card(tab) == "Table for Two, par 4, 2 turns, best –"
-  expect marks(tab).size == 1
-  expect della_casa(tab) == ["Table for Two 0 of 3 stars 2 turns in", "Table for Two 0 of 3 stars"]
-
-  twist(tab, inner, 1.0)
-  twist(tab, outer, 4.0)
-  expect card(tab) == "Table for Two, par 4, 4 turns, best 4"
-  tab.click("See the menu")
-  expect tab.count(css(".dish[aria-current=true]")) == 1
-  tab.click(css(".homemade > :nth-child(2) .name"))
-  expect card(tab) == unplayed("Table for Two", 2)
-  tab.click("Menu")
-  tab.click(css(".dishes .name", text: "Table for Two"))
-  expect card(tab) == "Table for Two, par 2, 0 turns, best 2"
-}
-
-test "serving a plate again just chooses it, with its first name, its place and its game" {
-  set_time_limit(180s)
-  tab = sit_down()
-  tab.set_reduced_motion(true)
-  serve(tab, pair, "Pair")
-  twist(tab, inner, 6.0)
-  serve(tab, solo, "Solo")
-  serve(tab, pair, "Again")
-  expect card(tab) == "Pair, par 4, 1 turns, best –"
-  expect della_casa(tab) == ["Solo 0 of 3 stars", "Pair 0 of 3 stars 1 turn in"]
 }

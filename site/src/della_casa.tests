@@ -1,16 +1,59 @@
-// Homemade plates when they're removed, and when storage is damaged, full or shared.
-import test_tabs { becomes_true }
+// The list of homemade plates, Remove, and storage that's damaged, full or shared.
+import test_tabs { becomes_true, css }
 import ./cook {
-  all_stored, card, della_casa, enter_kitchen, first_table, key_of, notice, remove, serve,
-  set_draft, unplayed,
+  all_stored, card, della_casa, enter_kitchen, first_table, key_of, link_to, notice, open_link,
+  remove, serve, set_draft, unplayed,
 }
-import ./player { hold, inner, order, outer, sit_down, three_rings, twist }
+import ./player { hold, inner, marks, news, order, outer, sit_down, three_rings, twist }
 import ./rules/code { code_of }
 import ./rules/helpers { draft_of, pair, slow_to_taste, solo }
 import ./rules/menu { dishes }
 import ./rules/notation { write_plate }
 
 with test_tabs
+
+test "plates that share a name have their own scores and games, and a reload opens on one" {
+  set_time_limit(240s)
+  tab = sit_down()
+  tab.set_reduced_motion(true)
+  twist(tab, outer, 3.0)
+  twist(tab, inner, 4.0)
+  serve(tab, solo, "Table for Two")
+  serve(tab, pair, "Table for Two")
+  expect della_casa(tab) == ["Table for Two 0 of 3 stars"; 2]
+  expect card(tab) == unplayed("Table for Two", 4)
+
+  twist(tab, inner, 6.0)
+  twist(tab, outer, 2.0)
+  expect news(tab) == "Slurp! That fed Basil."
+  tab.reload()
+  expect card(tab) == "Table for Two, par 4, 2 turns, best –"
+  expect marks(tab).size == 1
+  expect della_casa(tab) == ["Table for Two 0 of 3 stars 2 turns in", "Table for Two 0 of 3 stars"]
+
+  twist(tab, inner, 1.0)
+  twist(tab, outer, 4.0)
+  expect card(tab) == "Table for Two, par 4, 4 turns, best 4"
+  tab.click("See the menu")
+  expect tab.count(css(".dish[aria-current=true]")) == 1
+  tab.click(css(".homemade > :nth-child(2) .name"))
+  expect card(tab) == unplayed("Table for Two", 2)
+  tab.click("Menu")
+  tab.click(css(".dishes .name", text: "Table for Two"))
+  expect card(tab) == "Table for Two, par 2, 0 turns, best 2"
+}
+
+test "serving a plate again just chooses it, with its first name, its place and its game" {
+  set_time_limit(180s)
+  tab = sit_down()
+  tab.set_reduced_motion(true)
+  serve(tab, pair, "Pair")
+  twist(tab, inner, 6.0)
+  serve(tab, solo, "Solo")
+  serve(tab, pair, "Again")
+  expect card(tab) == "Pair, par 4, 1 turns, best –"
+  expect della_casa(tab) == ["Solo 0 of 3 stars", "Pair 0 of 3 stars 1 turn in"]
+}
 
 test "Remove forgets one plate, with its score and game, and leaves the rest" {
   set_time_limit(240s)
@@ -32,6 +75,27 @@ test "Remove forgets one plate, with its score and game, and leaves the rest" {
   expect della_casa(tab) == ["Bare 3 of 3 stars 1 turn in"]
   expect all_stored(tab)
     .all(entry => not "{entry.0} {entry.1 else ""}".contains(code_of(draft_of(solo))))
+}
+
+test "a plate that's removed has no score or game when its link is opened again" {
+  set_time_limit(240s)
+  tab = sit_down()
+  tab.set_reduced_motion(true)
+  open_link(tab, link_to(solo, "Solo"))
+  twist(tab, inner, 4.0)
+  twist(tab, outer, 6.0)
+  tab.click("Restart")
+  twist(tab, inner, 1.0)
+  stored = all_stored(tab)
+  remove(tab, "Solo", answer: "Keep it")
+  expect card(tab) == "Solo, par 2, 1 turns, best 2" and all_stored(tab) == stored
+
+  remove(tab, "Solo")
+  expect card(tab) == first_table and della_casa(tab).is_empty()
+  tab.reload()
+  expect card(tab) == first_table and della_casa(tab).is_empty()
+  open_link(tab, link_to(solo, "Solo"))
+  expect card(tab) == unplayed("Solo", 2)
 }
 
 test "a plate that another tab removes leaves the table, even while a ring is held" {
