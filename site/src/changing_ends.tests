@@ -5,7 +5,7 @@ import ./cook {
   choose_each, cook, draft, enter_kitchen, heading, key_of, lay, link_to, make_bare, open_link,
   press_change, press_serve, remove, serve, set_draft, start_afresh, unplayed, with_solo,
 }
-import ./player { inner, outer, sit_down, twist }
+import ./player { inner, outer, press_all, sit_down, twist }
 import ./rules/helpers { bare, pair, solo }
 
 with test_tabs
@@ -63,6 +63,44 @@ test "Undo takes back the edits of a change that's been served, but doesn't star
 
   press_serve(tab)
   expect choose_each(tab) == [unplayed("Duo", 2)]
+}
+
+test "a Serve that alters nothing ends the change too, for Undo and for other tabs" {
+  set_time_limit(240s)
+  (tab, other) = (sit_down(), sit_down())
+  open_link(tab, link_to(solo, "Solo"))
+  press_change(tab, "Solo")
+  press_all(tab, "backspace n n")
+  expect heading(tab) == "Changing Solo" and draft(tab) == solo
+  press_serve(tab)
+  for cook in [other, tab] {
+    enter_kitchen(cook)
+    expect heading(cook) == "The Kitchen"
+  }
+
+  for _ in 0..4 {
+    tab.click("Undo")
+    expect heading(tab) == "The Kitchen"
+  }
+
+  expect tab.is_disabled("Undo") and choose_each(tab) == [unplayed("Solo", 2)]
+
+  // The plate itself can still be changed.
+  press_change(tab, "Solo")
+  expect heading(tab) == "Changing Solo"
+}
+
+test "a Serve ends the changes of its own plate, and Undo still brings back another's" {
+  set_time_limit(240s)
+  tab = with_solo()
+  serve(tab, bare, "Bare")
+  for name in ["Solo", "Bare", "Solo"] { press_change(tab, name) }
+  press_serve(tab)
+  enter_kitchen(tab)
+  for (words, name) in [("Changing Bare", "Bare"), ("The Kitchen", "Solo")] {
+    tab.click("Undo")
+    expect heading(tab) == words and tab.value("Name") == name
+  }
 }
 
 test "removing the plate ends the change, and leaves the draft" {
@@ -219,4 +257,23 @@ test "a change of an unsaved plate goes on when another tab saves that plate" {
   expect heading(one) == "Changing Theirs"
   press_serve(one)
   for tab in [one, other] { expect choose_each(tab) == [unplayed("Other", 1)] }
+}
+
+test "Undo brings back a change of an unsaved plate that another tab has saved, until it's removed" {
+  set_time_limit(240s)
+  (one, other) = (sit_down(), sit_down())
+  for tab in [one, other] { tab.set_storage_full(true) }
+  open_link(one, link_to(solo, "Solo"))
+  press_change(one, "Solo")
+  start_afresh(one, "Empty, with 2 rings")
+  for tab in [one, other] { tab.set_storage_full(false) }
+  open_link(other, link_to(solo, "Theirs"))
+  one.click("Undo")
+  expect heading(one) == "Changing Theirs" and one.value("Name") == "Solo"
+
+  remove(other, "Theirs")
+  open_link(other, link_to(solo, "Theirs"))
+  expect heading(one) == "The Kitchen"
+  press_serve(one)
+  expect choose_each(one) == [unplayed("Theirs", 2)]
 }

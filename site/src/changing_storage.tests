@@ -1,15 +1,15 @@
 // Serving a change when storage is full, or shared with another tab.
 import test_tabs { BrowserTab, becomes_true, wait }
 import ./cook {
-  all_stored, card, choose_each, enter_kitchen, heading, lay, link_to, make_bare, notice, open_link,
-  press_change, press_serve, remove, serve, set_draft, tasting, unplayed, with_solo,
+  all_stored, card, choose_each, della_casa, enter_kitchen, heading, lay, link_to, make_bare,
+  notice, only_this_visit, open_link, press_change, press_serve, remove, serve, set_draft, tasting,
+  unplayed, with_solo,
 }
 import ./player { hold, inner, news, order, outer, sit_down, twist }
 import ./rules/helpers { bare, pair, slow_to_taste, solo }
 
 with test_tabs
 
-const warning = "Storage is full, so this plate lasts only for this visit."
 const refusal = "Storage is full, so this change can't be saved."
 
 fn serve_solo_as_bare(tab: BrowserTab) {
@@ -97,7 +97,7 @@ test "a plate that was never saved can be changed, unless it would merge with a 
   if is_bare_saved {
     expect news(tab) == refusal and choose_each(tab) == [unplayed("Solo", 2), unplayed("Saved", 1)]
   } else {
-    expect notice(tab) == warning and choose_each(tab) == [unplayed("Bare", 1)]
+    expect notice(tab) == only_this_visit and choose_each(tab) == [unplayed("Bare", 1)]
   }
 
   tab.reload()
@@ -139,6 +139,27 @@ test "another tab's table gets the changed plate, even while a ring is held" {
   other.pointer_up()
   one.reload()
   for tab in [one, other] { expect card(tab) == unplayed("Solo", 1) }
+}
+
+test "another tab's table follows its plate through a merge, and through the next change" {
+  set_time_limit(240s)
+  one = sit_down()
+  for (text, name) in [(solo, "Solo"), (bare, "Bare")] { open_link(one, link_to(text, name)) }
+  other = sit_down()
+  twist(other, inner, 1.0)
+  expect card(other) == "Bare, par 1, 1 turns, best –"
+  press_change(one, "Solo")
+  make_bare(one)
+  one.type("Name", "Duo")
+  press_serve(one)
+  expect card(other) == "Duo, par 1, 1 turns, best –"
+  expect della_casa(other) == ["Duo 0 of 3 stars 1 turn in"]
+
+  press_change(one, "Duo")
+  lay(one, 0, outer, "─")
+  one.type("Name", "Trio")
+  press_serve(one)
+  for tab in [one, other] { expect card(tab) == unplayed("Trio", 2) }
 }
 
 test "a change that's called off does nothing, and two tabs that serve it at once make it once" {

@@ -141,6 +141,21 @@ test "while nobody has eaten, Hint gives a twist even where the search gives up"
   expect turns(tab) == "4" and finishes_by_hints(tab, 10)
 }
 
+test "where the search gives up, Hint twists back, and counts two twists of one ring as one" {
+  set_time_limit(300s)
+  tab = sit_at_the_last_noodle()
+  for depth, notches in [2, -1, -1, 1] { twist_by_keys(tab, depth, notches) }
+  twist_by_keys(tab, 3, 1)
+  for notches in ["2 notches", "1 notch"] {
+    tab.click("Hint")
+    expect comes_to_say(
+      tab,
+      "Twist the inner ring {notches} counterclockwise. You can finish in 10 more turns.",
+    )
+    tab.click("Undo")
+  }
+}
+
 test "Hint keeps its promise in a kept game too" {
   set_time_limit(300s)
   tab = sit_at_the_last_noodle()

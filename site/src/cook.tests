@@ -158,6 +158,8 @@ pub fn press_change(tab: BrowserTab, name: Str) {
 // The kitchen's heading.
 pub fn heading(tab: BrowserTab) -> Text { tab.texts(css(".kitchen h2")).join("") }
 
+pub const only_this_visit = "Storage is full, so this plate lasts only for this visit."
+
 pub fn notice(tab: BrowserTab) -> Text { tab.texts(css(".notice")).join("") }
 
 pub fn link_to(text: Str, name: Str) -> Text {

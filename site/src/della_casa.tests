@@ -1,8 +1,8 @@
 // The list of homemade plates, Remove, and storage that's damaged, full or shared.
 import test_tabs { becomes_true, css }
 import ./cook {
-  all_stored, card, della_casa, enter_kitchen, first_table, key_of, link_to, notice, open_link,
-  remove, serve, set_draft, unplayed,
+  all_stored, card, della_casa, enter_kitchen, first_table, key_of, link_to, notice,
+  only_this_visit, open_link, remove, serve, set_draft, unplayed,
 }
 import ./player { hold, inner, marks, news, order, outer, sit_down, three_rings, twist }
 import ./rules/code { code_of }
@@ -161,7 +161,6 @@ test "a damaged plate is ignored, at no cost to the others" {
 
 test "when storage is full, a plate lasts for this visit, and the card says so" {
   set_time_limit(240s)
-  warning = "Storage is full, so this plate lasts only for this visit."
   tab = sit_down()
   serve(tab, pair, "Pair")
   expect notice(tab) == ""
@@ -169,14 +168,14 @@ test "when storage is full, a plate lasts for this visit, and the card says so" 
   tab.set_storage_full(true)
   enter_kitchen(tab)
   tab.click("Serve")
-  expect card(tab) == unplayed("Solo", 2) and notice(tab) == warning
+  expect card(tab) == unplayed("Solo", 2) and notice(tab) == only_this_visit
 
   twist(tab, inner, 1.0)
   order(tab, "Pair")
   expect notice(tab) == ""
     and della_casa(tab) == ["Solo 0 of 3 stars 1 turn in", "Pair 0 of 3 stars"]
   order(tab, "Solo")
-  expect card(tab) == "Solo, par 2, 1 turns, best –" and notice(tab) == warning
+  expect card(tab) == "Solo, par 2, 1 turns, best –" and notice(tab) == only_this_visit
 
   // Once there's room, serving it again saves it.
   has_room = each(false, true)

@@ -103,6 +103,19 @@ test "the arrows reach every place and seat, and leave an open menu its own keys
   expect chosen(tab) == "Seat 2: Cleo" and draft(tab)?.starts_with(".  C  .") == true
 }
 
+test "the cursor keeps its depth while the plate has too few rings for it" {
+  set_time_limit(120s)
+  tab = sit_down()
+  enter_kitchen(tab)
+  start_afresh(tab, "Empty, with 4 rings")
+  press_all(tab, "right right down down")
+  expect chosen(tab) == "Slice 3 of the third ring in: Gap"
+  start_afresh(tab, "Empty, with 2 rings")
+  expect chosen(tab) == "Slice 3 of the inner ring: Gap"
+  tab.click("Undo")
+  expect chosen(tab) == "Slice 3 of the third ring in: Gap"
+}
+
 test "letters lay and turn tiles, and seat diners" {
   set_time_limit(120s)
   tab = sit_down()

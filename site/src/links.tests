@@ -1,8 +1,8 @@
 // Sending a plate to a friend.
 import test_tabs { BrowserTab, becomes_true, css, wait }
 import ./cook {
-  all_stored, card, della_casa, draft, enter_kitchen, first_table, link_to, notice, open_link,
-  serve, set_draft, tasting, unplayed,
+  all_stored, card, della_casa, draft, enter_kitchen, first_table, link_to, notice, only_this_visit,
+  open_link, serve, set_draft, tasting, unplayed,
 }
 import ./play/copier { Copier }
 import ./player { hold, inner, news, order, outer, sit_down, twist }
@@ -78,6 +78,18 @@ test "a link that's cut short, unreadable or refused changes nothing" {
   twist(tab, outer, 1.0)
   tab.click("Undo")
   expect notice(tab) == ""
+}
+
+test "a link's refusal takes the place of the words about full storage, until the next turn" {
+  set_time_limit(120s)
+  tab = sit_down()
+  tab.set_storage_full(true)
+  open_link(tab, link_to(solo, "Solo"))
+  expect notice(tab) == only_this_visit
+  open_link(tab, "/#plate=nonsense")
+  expect card(tab) == unplayed("Solo", 2) and notice(tab) == refused
+  twist(tab, inner, 1.0)
+  expect notice(tab) == only_this_visit
 }
 
 test "a link leaves the draft alone, and takes a held ring out of the hand" {

@@ -118,6 +118,20 @@ test "a best that isn't a whole number counts as none, and costs nothing else" {
   expect card(tab) == "Table for Two, par 2, 0 turns, best 2"
 }
 
+test "4.0 is a whole number, a number in quotes isn't, and an unknown last dish costs nothing" {
+  tab = open_with(
+    `{"fewest_turns":{"Table for Two":2,"Vongole":4.0,"Bella Notte":"2"},"last_dish":"Nothing"}`
+  )
+  expect card(tab) == "Table for Two, par 2, 0 turns, best 2"
+  tab.click("Menu")
+  expect tab.is_visible("6 of 60 stars")
+  tab.click("Close")
+  for (dish, shown) in [("Vongole", "4"), ("Bella Notte", "–")] {
+    order(tab, dish)
+    expect best(tab) == shown
+  }
+}
+
 test "a damaged last dish costs no score, and the page opens on Table for Two" {
   tab = open_with(`{"fewest_turns":{"Table for Two":2,"Vongole":7.5},"last_dish":7}`)
   expect card(tab) == "Table for Two, par 2, 0 turns, best 2"

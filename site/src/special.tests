@@ -1,7 +1,9 @@
 // The special of the day, on the page.
 import test_tabs { becomes_true, css, wait }
+import ./cook { card, enter_kitchen, press_serve, start_afresh, unplayed }
 import ./player {
   best, marks, news, order_special, press_all, read_hint, sit_down, three_rings, turns, twist,
+  twist_by_keys,
 }
 
 with test_tabs
@@ -56,4 +58,16 @@ test "a special keeps its game, which a screen reader is told of, and the next d
   tomorrow = sit_down()
   expect order_special(tomorrow) == "2 Mar 2027 Special"
   expect turns(tomorrow) == "0" and marks(tomorrow).is_empty()
+}
+
+test "a copy of the special is a separate dish, with none of its turns" {
+  set_time_limit(180s)
+  tab = sit_down()
+  tab.set_reduced_motion(true)
+  expect order_special(tab) == "1 Mar 2027 Special"
+  twist_by_keys(tab, 2, 1)
+  enter_kitchen(tab)
+  start_afresh(tab, "Copy of 1 Mar 2027 Special")
+  press_serve(tab)
+  expect card(tab) == unplayed("My plate", 5) and marks(tab) == ["1 Mar 2027 Special: 1 turn in"]
 }
