@@ -1,6 +1,6 @@
 import random
 import ../rules/helpers { plate_of }
-import ../rules/kitchen { Order, toss }
+import ../rules/toss { Order, toss }
 import ../rules/plate { Twist, slice_count }
 import ../rules/turn { after_turn, stages }
 

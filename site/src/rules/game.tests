@@ -1,6 +1,6 @@
 import random
 import ./helpers { plate_of }
-import ./kitchen { Order, toss }
+import ./toss { Order, toss }
 import ./plate { Notches, slice_count }
 import ./puzzle { Puzzle }
 import ./tile { Diner, Piece }

@@ -1,4 +1,4 @@
-// The plates on the menu. They were picked from thousands that the kitchen tossed at random.
+// The plates on the menu. They were picked from thousands that were tossed at random.
 import ./notation { read_plate, read_twist }
 import ./puzzle { Puzzle }
 

@@ -1,6 +1,6 @@
 import random
 import ./helpers { plate_of }
-import ./kitchen { Order, toss }
+import ./toss { Order, toss }
 import ./puzzle { feeds_everyone }
 import ./turn { is_at_rest }
 

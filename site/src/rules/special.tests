@@ -1,27 +1,42 @@
 import ./helpers { fingerprint }
 import ./menu { dishes }
 import ./notation { write_plate }
-import ./puzzle { Puzzle }
+import ./plate { Plate }
+import ./search { solve }
 
 fn day(text: Str) -> time.Date {
   time.Date.parse(text) else panic("the test's date is misspelled")
 }
 
-fn cooked_on(date: time.Date) -> Puzzle {
-  var cook = cook_for(date)
+fn cooked(take cook: Cook, effort: Int = 2500) -> Puzzle {
   for _ in 0..10_000 {
-    if cook.advance(2500) is some(puzzle) { return puzzle }
+    if cook.advance(effort) is some(puzzle) { return puzzle }
   }
 
-  panic("{date} would keep the player waiting")
+  panic("this cook would keep the player waiting")
 }
 
 fn written(date: time.Date) -> Text {
-  puzzle = cooked_on(date)
+  puzzle = cooked(cook_for(date))
   "{special_name(date)}, par {puzzle.par()}\n{write_plate(puzzle.plate)}"
 }
 
-// These were recorded from the first kitchen. If a change breaks them, players' saved scores would
+test "each day of a month gets its own plate, whose par is the shortest way" {
+  set_time_limit(120s)
+  var plates = Set<Plate>()
+  for seed in 20270101..=20270131 {
+    puzzle = cooked(Cook(seed))
+    expect puzzle.par() >= 4 and puzzle.plate.hungry_count() == 3
+    expect solve(puzzle.plate, 100_000) == :found(puzzle.recipe)
+    plates.add(puzzle.plate)
+  }
+
+  expect plates.size == 31
+}
+
+expect cooked(Cook(7), effort: 300) == cooked(Cook(7), effort: 50_000)
+
+// These were recorded when specials began. If a change breaks them, players' saved scores would
 // be shown beside plates that they never played. Have it apply only to dates that are yet to come.
 test "a date keeps its name, its par and its plate" {
   expect written(day("2027-01-08")) == """
