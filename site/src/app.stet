@@ -90,7 +90,7 @@ view Page() {
         on.choose={
           links.dismiss()
           kitchen.leave()
-          session.serve(value)
+          session.choose(value)
           @popup = none
         }
         on.cook={

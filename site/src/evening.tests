@@ -19,7 +19,7 @@ type Model {
 }
 
 // Leaves the table, and sits down to this dish.
-fn Model.serve(edit self, dish: Dish) {
+fn Model.choose(edit self, dish: Dish) {
   (plate, count) = @game()
   since_restart = @games[@games.size - 1 - count..]
   @kept[@dish.name] = if plate.is_everyone_fed() { since_restart[..1] } else { since_restart }
@@ -65,10 +65,10 @@ test "the card agrees with a plain model, through twists, Undo, Restart, the men
     (plate, count) = model.game()
     roll = rng.below(10)
     if step % 9 == 0 {
-      model.serve(dishes[if model.dish == dishes[0] { 2 } else { 0 }])
+      model.choose(dishes[if model.dish == dishes[0] { 2 } else { 0 }])
       order(tab, model.dish.name)
     } else if step % 11 == 0 {
-      model.serve(copy model.dish)
+      model.choose(copy model.dish)
       tab.reload()
     } else if roll == 0 {
       if count > 0 { model.games.push((model.dish.puzzle.plate, 0)) }

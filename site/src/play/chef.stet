@@ -2,13 +2,10 @@
 import ../rules/advice { Opinion, advice_for, ponder }
 import ../rules/plate { Plate, Twist }
 import ../rules/search { Search, Verdict }
+import ../rules/search_limits { max_positions, positions_per_frame }
 import ./hands
 import ./session
 import ./show
-
-// This many take about 8 ms on a laptop.
-pub const positions_per_frame = 2500
-pub const max_positions = 400_000
 
 // Both of these name the plate that they're about, so that neither can outlive it.
 var asked_about: Plate? = none

@@ -4,8 +4,8 @@ import ../rules/game { Game }
 import ../rules/homemade { Homemade, id_of, is_homemade }
 import ../rules/link { Offer }
 import ../rules/menu { dishes }
+import ../rules/search_limits { max_positions, positions_per_frame }
 import ../rules/tasting { Outcome, Tasting }
-import ./chef { max_positions, positions_per_frame }
 import ./hands
 import ./kept
 import ./scores
@@ -26,7 +26,7 @@ pub fn taste(offer: Offer) -> Outcome {
 
 pub fn put_on_table(made: Homemade) {
   hands.drop()
-  session.serve(shelf.add(made).dish())
+  session.choose(shelf.add(made).dish())
 }
 
 pub action ask_to_remove(made: Homemade) {
@@ -66,6 +66,6 @@ task follow_the_shelf {
     session.rename(plate.made.offer.name)
   } else {
     hands.drop()
-    session.serve(shelf.in_place(@place)?.dish() else dishes[0])
+    session.choose(shelf.in_place(@place)?.dish() else dishes[0])
   }
 }

@@ -18,7 +18,8 @@ pub live dish = @game.dish
 pub live can_undo = @sitting.can_undo()
 pub live is_won = @game.plate.is_everyone_fed()
 
-pub fn serve(next: Dish) {
+// Puts a dish on the table, with any game that it has kept.
+pub fn choose(next: Dish) {
   // Under a new name, it's still the dish that's on the table.
   if next.id == @dish.id { rename(next.name) }
   @sitting.order(kept.game_of(next))

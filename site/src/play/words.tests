@@ -1,7 +1,7 @@
 import random
 import ../rules/helpers { plate_of }
-import ../rules/toss { Order, toss }
 import ../rules/plate { Twist, slice_count }
+import ../rules/toss { Order, toss }
 import ../rules/turn { after_turn, stages }
 
 fn story(layout: Str) -> Text {

@@ -1,8 +1,8 @@
 // What the chef knows about the plate in play, from its recipe or from a search.
-import ./amending { amended_recipe }
 import ./game { Game }
 import ./plate { Plate, Twist }
 import ./search { Search, Verdict, is_right }
+import ./twisting_back { way_by_twisting_back }
 import ./ways { wins }
 
 // A verdict is kept with the plate that it's about, so that it can't be given for another.
@@ -36,6 +36,6 @@ pub fn advice_for(game: Game, opinion: Opinion?) -> Verdict? {
   if game.has_anyone_eaten() { return held.verdict }
 
   // The search's way is the shortest, so this is only for when it gives up.
-  long_way = amended_recipe(game)
+  long_way = way_by_twisting_back(game)
   if held.verdict is :found(_) { held.verdict } else { :found(long_way) }
 }

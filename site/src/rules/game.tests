@@ -1,9 +1,9 @@
 import random
 import ./helpers { plate_of }
-import ./toss { Order, toss }
 import ./plate { Notches, slice_count }
 import ./puzzle { Puzzle }
 import ./tile { Diner, Piece }
+import ./toss { Order, toss }
 
 const sample = """
   A  B  .  .  .  .  .  .

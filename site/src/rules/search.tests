@@ -1,7 +1,7 @@
 import random
 import ./helpers { plate_of }
-import ./toss { Order, toss }
 import ./puzzle { feeds_everyone }
+import ./toss { Order, toss }
 import ./turn { is_at_rest }
 
 // A plain search, which keeps whole plates and knows nothing of positions.

@@ -23,7 +23,7 @@ pub view Bill(on.menu) {
         <button on.click={session.start_over()}>"Try again"</button>
       }
       if dish_after(session.dish) is some(next) {
-        <button class="primary" autofocus on.click={session.serve(next)}>"Next plate"</button>
+        <button class="primary" autofocus on.click={session.choose(next)}>"Next plate"</button>
       } else {
         <button class="primary" autofocus on.click={on.menu()}>"See the menu"</button>
       }

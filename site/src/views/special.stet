@@ -1,7 +1,7 @@
 // Today's special, which is cooked a little at a time while the menu is open.
 import time
-import ../play/chef { positions_per_frame }
 import ../rules/menu { Dish }
+import ../rules/search_limits { positions_per_frame }
 import ../rules/special { cook_for, special_name }
 import ./dish_button { DishButton }
 

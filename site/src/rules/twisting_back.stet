@@ -4,8 +4,8 @@ import ./plate { Notches, Plate, Twist, slice_count }
 import ./turn { after_turn, is_at_rest, settled }
 import ./ways { played, wins }
 
-// The recipe, amended for each of the game's turns.
-pub fn amended_recipe(game: Game) -> List<Twist> {
+// Twists back to the recipe, and then follows it.
+pub fn way_by_twisting_back(game: Game) -> List<Twist> {
   claim result.size <= game.dish.puzzle.par() + game.turns()
   claim if not game.has_anyone_eaten() { wins(game.plate, result) }
 
@@ -20,7 +20,7 @@ pub fn amended_recipe(game: Game) -> List<Twist> {
       stays_on_course(start, plate, way, twist)
     }
 
-    way = amended(way, twist)
+    way = way_after(way, twist)
   }
 
   way
@@ -28,7 +28,7 @@ pub fn amended_recipe(game: Game) -> List<Twist> {
 
 // What's left of a way after a twist that fed nobody. A twist of the ring that the way begins with
 // counts toward it, so a player who follows the way has just the rest of it left.
-fn amended(way: [Twist], twist: Twist) -> List<Twist> {
+fn way_after(way: [Twist], twist: Twist) -> List<Twist> {
   claim result.size <= way.size + 1
   claim if way.first() == twist { result == way[1..] }
 
@@ -47,7 +47,7 @@ spec fn is_on_course(start: Plate, plate: Plate, way: [Twist]) -> Bool {
 proof fn stays_on_course(start: Plate, plate: Plate, way: [Twist], twist: Twist) {
   require is_on_course(start, plate, way) and twist.ring < plate.ring_count()
   claim if after_turn(plate, twist) is some(after) {
-    is_on_course(start, after, amended(way, twist))
+    is_on_course(start, after, way_after(way, twist))
   }
 
   if is_at_rest(plate) and wins(plate, way) and after_turn(plate, twist) == plate.twisted(twist) {
@@ -58,9 +58,9 @@ proof fn stays_on_course(start: Plate, plate: Plate, way: [Twist], twist: Twist)
 proof fn still_wins(plate: Plate, way: [Twist], twist: Twist) {
   require is_at_rest(plate) and wins(plate, way) and twist.ring < plate.ring_count()
   require after_turn(plate, twist) == plate.twisted(twist)
-  claim wins(plate.twisted(twist), amended(way, twist))
+  claim wins(plate.twisted(twist), way_after(way, twist))
 
-  (left, turned) = (amended(way, twist), plate.twisted(twist))
+  (left, turned) = (way_after(way, twist), plate.twisted(twist))
   if way.first() == twist {
     ways.begins(plate, way)
   } else {
