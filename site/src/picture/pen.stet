@@ -8,7 +8,7 @@ pub type Pen = CanvasRenderingContext2D
 
 // Paints a still picture, and paints it again whenever the browser has reset its graphics, which
 // wipes every canvas.
-pub fn keep_painted(canvas: HTMLCanvasElement, paint: fn(Pen)) {
+pub fn paint_still(canvas: HTMLCanvasElement, paint: fn(Pen)) {
   pen = canvas.get_context("2d") else return
   loop {
     pen.reset()

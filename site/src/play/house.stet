@@ -52,20 +52,22 @@ fn remove(made: Homemade) {
   shelf.remove(made)
 }
 
-// The place in Della Casa of the plate that's on the table.
-var place: Size? = none
+// The place in Della Casa of the plate that's on the table, which is needed once that plate has
+// gone.
+var last_place: Size? = none
 
-// This covers a plate that another tab has changed or removed too, since playing on would save its
-// game again.
+// A plate that's changed or removed can't stay on the table, since playing on would save its game
+// again. If another tab did it, this one sees only that the plate has gone. A change leaves the new
+// plate in the same place, and a removal leaves that place empty, which tells the two apart.
 task follow_the_shelf {
   run while is_homemade(session.dish)
   restart on shelf.entry(session.dish.id)
 
   if shelf.entry(session.dish.id) is some(plate) {
-    @place = plate.number
+    @last_place = plate.place
     session.rename(plate.made.offer.name)
   } else {
     hands.drop()
-    session.choose(shelf.in_place(@place)?.dish() else dishes[0])
+    session.choose(shelf.in_place(@last_place)?.dish() else dishes[0])
   }
 }

@@ -14,7 +14,7 @@ var casa = Casa(read_all())
 
 live other_tabs = storage.watch(prefix, on.outside_change: read_again())
 
-pub live newest_first = @casa.plates.values().sorted_by(it => -it.number).map(it => it.made)
+pub live newest_first = @casa.plates.values().sorted_by(it => -it.place).map(it => it.made)
 
 fn read_all() -> Map<Text, Shelved> {
   var found = Map<Text, Shelved>()
@@ -37,8 +37,8 @@ pub fn find(id: Str) -> Homemade? { entry(id)?.made }
 
 pub fn find_original(original: Original) -> Homemade? { @casa.find_original(original)?.made }
 
-pub fn in_place(number: Size?) -> Homemade? {
-  @casa.plates.values().first_where(plate => plate.number == number)?.made
+pub fn in_place(place: Size?) -> Homemade? {
+  @casa.plates.values().first_where(plate => plate.place == place)?.made
 }
 
 pub fn is_unsaved(id: Str) -> Bool { @casa.unsaved.has(id) }

@@ -35,7 +35,9 @@ pub fn advice_for(game: Game, opinion: Opinion?) -> Verdict? {
   if held.plate != game.plate { return none }
   if game.has_anyone_eaten() { return held.verdict }
 
-  // The search's way is the shortest, so this is only for when it gives up.
+  // This is given only if the search gives up, but the proof needs it either way. The search's way
+  // is within the bound because it's no longer than this one, and the prover knows of this one only
+  // once the call has returned. It costs a few steps for each turn taken.
   long_way = way_by_twisting_back(game)
   if held.verdict is :found(_) { held.verdict } else { :found(long_way) }
 }

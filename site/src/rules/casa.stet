@@ -54,8 +54,8 @@ pub fn Casa.add(edit self, made: Homemade, stamp: Str) {
   claim (old @plates).has(made.id()) or @plates.get(made.id())?.made == made
 
   if @plates.has(made.id()) { return }
-  number = (@plates.map((_, plate) => plate.number).max() else 0).plus_capped(1)
-  @plates[made.id()] = Shelved { made, number, stamp }
+  place = (@plates.map((_, plate) => plate.place).max() else 0).plus_capped(1)
+  @plates[made.id()] = Shelved { made, place, stamp }
   @unsaved.add(made.id())
 }
 
@@ -69,7 +69,7 @@ pub fn Casa.change(edit self, original: Str, made: Homemade, stamp: Str, is_stor
   claim if result {
     @plates.get(made.id()) is some(plate)
       and plate.made == made
-      and plate.number == (old @plates).get(original)?.number
+      and plate.place == (old @plates).get(original)?.place
       and @is_saved(made.id()) == is_stored
       and (original == made.id() or not @plates.has(original))
   }
@@ -87,9 +87,9 @@ pub fn Casa.change(edit self, original: Str, made: Homemade, stamp: Str, is_stor
   }
 
   if not is_stored and (@is_saved(original) or @is_saved(made.id())) { return false }
-  number = @plates.get(original)?.number else panic("it's on the shelf")
+  place = @plates.get(original)?.place else panic("it's on the shelf")
   @remove(original)
-  @plates[made.id()] = Shelved { made, number, stamp }
+  @plates[made.id()] = Shelved { made, place, stamp }
   if is_stored { @mark_saved(made.id()) } else { @unsaved.add(made.id()) }
   true
 }

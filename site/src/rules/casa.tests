@@ -14,7 +14,7 @@ fn cooked(text: Str, name: Str) -> Homemade {
 fn saved(plates: [Homemade]) -> Map<Text, Shelved> {
   var found = Map<Text, Shelved>()
   for i, made in plates {
-    found[made.id()] = Shelved { made, number: i + 1, stamp: "{i}" }
+    found[made.id()] = Shelved { made, place: i + 1, stamp: "{i}" }
   }
 
   found
@@ -23,7 +23,7 @@ fn saved(plates: [Homemade]) -> Map<Text, Shelved> {
 // Oldest first, with a star on each that isn't saved.
 fn names(casa: Casa) -> Text {
   casa.plates.values()
-    .sorted_by(plate => plate.number)
+    .sorted_by(plate => plate.place)
     .map(plate => plate.made.offer.name + if casa.unsaved.has(plate.made.id()) { "*" } else { "" })
     .join(" ")
 }

@@ -7,10 +7,17 @@ import ./link { Offer }
 import ./name { Name }
 import ./plate { Twist }
 
-// A plate that's served later has a higher number, whatever the clock says.
-// It gets a new stamp whenever it joins the menu or is changed. Older saves have an empty one.
-pub data Shelved { made: Homemade, number: Size, stamp: Text }
+pub data Shelved {
+  made: Homemade,
+  // A plate that's added later has a higher place, whatever the clock says. A changed plate takes
+  // over its original's, and that's the only record of what the original became.
+  place: Size,
+  // A plate gets a new stamp whenever it joins the menu or is altered. Older saves have an empty
+  // one.
+  stamp: Text,
+}
 
+// The number is the plate's place.
 data SavedPlate { name: Text, number: Size, recipe: List<Twist>, checksum: u32, stamp: Text = "" }
 SavedPlate is Json { is_saved = true }
 
@@ -25,7 +32,7 @@ pub fn write_shelved(shelved: Shelved) -> Text {
   checksum = checksum_of(code_of(offer.draft), recipe)
   json.encode(SavedPlate {
     name: offer.name,
-    number: shelved.number,
+    number: shelved.place,
     recipe,
     checksum,
     stamp: shelved.stamp,
@@ -41,7 +48,7 @@ pub fn read_shelved(code: Str, text: Str) -> Shelved? {
   offer = Offer { name: try Name.of(saved.name), draft: try read_code(code) }
   Shelved {
     made: try Homemade.checked(offer, saved.recipe),
-    number: saved.number,
+    place: saved.number,
     stamp: saved.stamp,
   }
 }

@@ -10,7 +10,7 @@ fn forged(code: Str, twists: [Twist], name: Str = "Solo") -> Text {
 
 test "a plate reads back as it was saved" {
   made = Homemade.checked(Offer { name: "Solo", draft: draft_of(solo) }, recipe) else panic("unfit")
-  shelved = Shelved { made, number: 7, stamp: "" }
+  shelved = Shelved { made, place: 7, stamp: "" }
   expect write_shelved(shelved) == forged(solo_code, recipe)
   expect read_shelved(solo_code, write_shelved(shelved)) == shelved
 

@@ -2,7 +2,7 @@
 import browser
 import storage
 import ../picture/painter { paint }
-import ../picture/pen { Pen, keep_painted }
+import ../picture/pen { Pen, paint_still }
 import ../picture/scene { Scene }
 import ../play/kept
 import ../play/scores
@@ -31,7 +31,7 @@ pub view DishButton(dish: Dish, on.choose) {
       width="240"
       height="240"
       aria-hidden="true"
-      on.mount={await keep_painted(element, pen => paint_thumbnail(pen, dish))}
+      on.mount={await paint_still(element, pen => paint_thumbnail(pen, dish))}
     ></canvas>
     <span class="name">{dish.name}</span>
     <Stars count={scores.stars_for(dish)}/>

@@ -1,7 +1,7 @@
 // What can go in the place or the seat that's chosen. A tile is drawn the way up that it would lie.
 import browser
 import widgets/tooltips
-import ../picture/pen { keep_painted }
+import ../picture/pen { paint_still }
 import ../picture/samples { paint_sitter, paint_tile }
 import ../play/kitchen
 import ../play/words { name_of, tile_in_words }
@@ -45,7 +45,7 @@ view TileButton(tile: Tile, is_there: Bool) {
       width="120"
       height="120"
       aria-hidden="true"
-      on.mount={await keep_painted(element, pen => paint_tile(pen, tile, kitchen.cursor.slice))}
+      on.mount={await paint_still(element, pen => paint_tile(pen, tile, kitchen.cursor.slice))}
     ></canvas>
   </button>
 }
@@ -60,7 +60,7 @@ view SeatButton(diner: Diner?) {
       width="160"
       height="160"
       aria-hidden="true"
-      on.mount={await keep_painted(element, pen => paint_sitter(pen, diner))}
+      on.mount={await paint_still(element, pen => paint_sitter(pen, diner))}
     ></canvas>
     {diner.map(name_of) else "Nobody"}
   </button>

@@ -28,7 +28,7 @@ fn current_scene() -> Scene {
   if hands.grip is some(grip) { scene.turned(grip.ring, grip.turned) } else { scene }
 }
 
-fn keep_painting(canvas: HTMLCanvasElement) {
+fn follow_the_scene(canvas: HTMLCanvasElement) {
   pen = canvas.get_context("2d") else return
   canvas.on_contextrestored(_ => paint(pen, current_scene()))
   var painted: Scene? = none
@@ -54,7 +54,7 @@ pub view PlateCanvas() {
     aria-label="A plate of noodles with {session.game.plate.ring_count()} rings"
     class.can-grab={hands.hovered_ring is not none}
     class.grabbing={hands.grip is not none and not hands.is_using_keys}
-    on.mount={await keep_painting(element)}
+    on.mount={await follow_the_scene(element)}
     on.pointerdown={hands.press(event)}
     on.pointermove={hands.move(event)}
     on.pointerup={hands.lift(event)}
@@ -69,7 +69,7 @@ pub view DraftCanvas() {
     class="draft"
     role="img"
     aria-label="Your draft, with {kitchen.draft.plate.ring_count()} rings"
-    on.mount={await keep_painting(element)}
+    on.mount={await follow_the_scene(element)}
     on.pointerup={kitchen.point(event)}
   ></canvas>
 }
