@@ -2,16 +2,13 @@
 import json { Json }
 import storage
 import extra/undo
-import ../picture/layout { Layout, Spot, table_point }
 import ../rules/casa { Original }
 import ../rules/code { code_of, read_code }
 import ../rules/draft { Draft }
 import ../rules/homemade { Homemade }
 import ../rules/link { Offer }
 import ../rules/name { fitted, name_from }
-import ../rules/plate { Slice, slice_after }
 import ../rules/refusal { Refusal }
-import ../rules/tile { Diner, Tile }
 import ./house
 import ./shelf
 
@@ -35,10 +32,6 @@ var is_renaming = false
 pub var is_open = false
 pub var refusal: Refusal? = none
 
-// The cursor counts from 0 at the seats, so that it stays put when the number of rings changes.
-var slice: Slice = 0
-var depth = 1
-
 pub live draft = read_code(@saved.value.plate) else Draft.empty(2)
 pub live typed_name = fitted(@saved.value.name)
 
@@ -52,15 +45,6 @@ pub live changing: Homemade? = if @original is some(original) {
 }
 
 pub live can_undo = @history.can_undo()
-live ring_count = @draft.plate.ring_count()
-
-pub live cursor = Spot {
-  slice: @slice,
-  ring: if @depth == 0 { none } else { max(@ring_count - @depth, 0) },
-}
-
-// The tile under the cursor. It's none at a seat.
-pub live lying = @cursor.ring.map(ring => @draft.plate.slices[@slice][ring])
 
 pub fn enter() { @is_open = true }
 
@@ -103,19 +87,6 @@ fn call_off() {
   @refusal = none
 }
 
-pub fn point(event: PointerEvent) {
-  point = table_point(event.x / event.width, event.y / event.height)
-  spot = Layout.of(@draft.plate).spot_under(point) else return
-  @slice = spot.slice
-  @depth = spot.ring.map(ring => @ring_count - ring) else 0
-}
-
-pub fn move_round(notches: Int) { @slice = slice_after(@slice, notches) }
-
-pub fn move_in(rings: Int) {
-  @depth = (min(@depth, @ring_count) + rings).clamp(0, @ring_count)
-}
-
 // Every edit comes through here. A run of typing in the name is one step for Undo.
 fn save(name: Str, next: Draft, original: Original?, is_typing: Bool = false) {
   if name == @typed_name and next == @draft and original == @original { return }
@@ -142,18 +113,7 @@ fn end_change(id: Str) {
   if @saved.value.original == id { store(@saved.value.apart_from(id)) }
 }
 
-pub fn seat(diner: Diner?) {
-  var next = copy @draft
-  next.seat(@slice, diner)
-  save(@typed_name, next, @original)
-}
-
-pub fn lay(tile: Tile) {
-  ring = @cursor.ring else return
-  var next = copy @draft
-  next.lay(@slice, ring, tile)
-  save(@typed_name, next, @original)
-}
+pub fn set_draft(next: Draft) { save(@typed_name, next, @original) }
 
 pub fn rename(typed: Str) { save(fitted(typed), @draft, @original, is_typing: true) }
 

@@ -2,6 +2,7 @@
 import widgets/shortcuts { Command }
 import ../rules/draft { ingredients, owner_of }
 import ../rules/tile { Diner, Tile, gap }
+import ./cursor
 import ./kitchen
 
 pub type Chore =
@@ -30,24 +31,24 @@ pub const all: List<Command<Chore>> = [
 
 pub fn run(chore: Chore) {
   match chore {
-    :outward => kitchen.move_in(-1)
-    :inward => kitchen.move_in(1)
-    :clockwise => kitchen.move_round(1)
-    :counterclockwise => kitchen.move_round(-1)
+    :outward => cursor.move_in(-1)
+    :inward => cursor.move_in(1)
+    :clockwise => cursor.move_round(1)
+    :counterclockwise => cursor.move_round(-1)
     :next_noodle =>
       lay_next(ingredients.filter(tile => not tile.is_gap() and owner_of(tile) is none))
-    :put(diner) => if kitchen.lying is none {
-      kitchen.seat(diner)
+    :put(diner) => if cursor.lying is none {
+      cursor.seat(diner)
     } else {
       lay_next(ingredients.filter(tile => owner_of(tile) == diner))
     }
-    :clear => if kitchen.lying is none { kitchen.seat(none) } else { kitchen.lay(gap) }
+    :clear => if cursor.lying is none { cursor.seat(none) } else { cursor.lay(gap) }
     :undo => kitchen.take_back()
   }
 }
 
 // Lays the first of these, or if one of them is there already, the one after it.
 fn lay_next(choices: [Tile]) {
-  lying = kitchen.lying else return
-  kitchen.lay(choices[choices.find(lying).map(at => (at + 1) % choices.size) else 0])
+  lying = cursor.lying else return
+  cursor.lay(choices[choices.find(lying).map(at => (at + 1) % choices.size) else 0])
 }

@@ -1,6 +1,7 @@
 // The card beside the draft, which takes the place of the order's.
 import icons { Icon }
 import widgets/menus
+import ../play/cursor
 import ../play/kitchen
 import ../play/session
 import ../play/words { refusal_in_words, spot_in_words, tasting }
@@ -30,9 +31,7 @@ pub view KitchenCard() {
         <Icon name={icons.arrow_left}/>"Back to table"
       </button>
     </div>
-    <p id="spot" class="sr-only" role="status">
-      {spot_in_words(kitchen.draft.plate, kitchen.cursor)}
-    </p>
+    <p id="spot" class="sr-only" role="status">{spot_in_words(kitchen.draft.plate, cursor.spot)}</p>
     <Pantry/>
     <label>
       "Name"

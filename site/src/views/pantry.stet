@@ -3,6 +3,7 @@ import browser
 import widgets/tooltips
 import ../picture/pen { paint_still }
 import ../picture/samples { paint_sitter, paint_tile }
+import ../play/cursor
 import ../play/kitchen
 import ../play/words { name_of, tile_in_words }
 import ../rules/draft { ingredients, owner_of }
@@ -13,7 +14,7 @@ const meatballs = ingredients.filter(tile => owner_of(tile) is not none)
 
 pub view Pantry() {
   <div id="pantry" class="pantry" tabindex="-1" role="group" aria-labelledby="spot">
-    if kitchen.lying is some(lying) {
+    if cursor.lying is some(lying) {
       <div class="shelf">
         for i, tile in noodles key i { <TileButton tile={tile} is_there={tile == lying}/> }
       </div>
@@ -38,14 +39,14 @@ view TileButton(tile: Tile, is_there: Bool) {
     aria-label={words}
     data-tip={words}
     aria-pressed={is_there}
-    on.click={kitchen.lay(tile)}
+    on.click={cursor.lay(tile)}
   >
     <canvas
-      key={kitchen.cursor.slice}
+      key={cursor.spot.slice}
       width="120"
       height="120"
       aria-hidden="true"
-      on.mount={await paint_still(element, pen => paint_tile(pen, tile, kitchen.cursor.slice))}
+      on.mount={await paint_still(element, pen => paint_tile(pen, tile, cursor.spot.slice))}
     ></canvas>
   </button>
 }
@@ -53,8 +54,8 @@ view TileButton(tile: Tile, is_there: Bool) {
 view SeatButton(diner: Diner?) {
   <button
     class="plain"
-    aria-pressed={kitchen.draft.plate.seats[kitchen.cursor.slice] == diner}
-    on.click={kitchen.seat(diner)}
+    aria-pressed={kitchen.draft.plate.seats[cursor.spot.slice] == diner}
+    on.click={cursor.seat(diner)}
   >
     <canvas
       width="160"

@@ -5,6 +5,7 @@ import ../picture/painter { paint }
 import ../picture/scene { Scene }
 import ../play/chef
 import ../play/commands
+import ../play/cursor
 import ../play/grip { arrow_for }
 import ../play/hands
 import ../play/kitchen
@@ -14,7 +15,7 @@ import ../play/show
 fn current_scene() -> Scene {
   if kitchen.is_open {
     plate = kitchen.draft.plate
-    return Scene { plate, party: plate.seats, cursor: kitchen.cursor }
+    return Scene { plate, party: plate.seats, cursor: cursor.spot }
   }
 
   party = session.dish.puzzle.plate.seats
@@ -70,6 +71,6 @@ pub view DraftCanvas() {
     role="img"
     aria-label="Your draft, with {kitchen.draft.plate.ring_count()} rings"
     on.mount={await follow_the_scene(element)}
-    on.pointerup={kitchen.point(event)}
+    on.pointerup={cursor.point(event)}
   ></canvas>
 }
