@@ -15,6 +15,7 @@ import ./play/session
 import ./play/shelf
 import ./play/show
 import ./play/sounds
+import ./play/worktop
 import ./views/bill { Bill }
 import ./views/help_dialog { HelpDialog }
 import ./views/kitchen_card { KitchenCard }
@@ -30,7 +31,7 @@ claim never uses Storage.set except [
   scores.remember,
   kept.save,
   sounds.toggle,
-  kitchen.store,
+  worktop.store,
   shelf.store,
   scores.forget,
 ]

@@ -2,14 +2,14 @@
 import ../picture/layout { Layout, Spot, table_point }
 import ../rules/plate { Slice, slice_after }
 import ../rules/tile { Diner, Tile }
-import ./kitchen
+import ./worktop
 
 var slice: Slice = 0
 
 // This counts from 0 at the seats, so that the cursor stays put when the number of rings changes.
 var depth = 1
 
-live ring_count = kitchen.draft.plate.ring_count()
+live ring_count = worktop.draft.plate.ring_count()
 
 pub live spot = Spot {
   slice: @slice,
@@ -17,11 +17,11 @@ pub live spot = Spot {
 }
 
 // The tile under the cursor. It's none at a seat.
-pub live lying = @spot.ring.map(ring => kitchen.draft.plate.slices[@slice][ring])
+pub live lying = @spot.ring.map(ring => worktop.draft.plate.slices[@slice][ring])
 
 pub fn point(event: PointerEvent) {
   point = table_point(event.x / event.width, event.y / event.height)
-  chosen = Layout.of(kitchen.draft.plate).spot_under(point) else return
+  chosen = Layout.of(worktop.draft.plate).spot_under(point) else return
   @slice = chosen.slice
   @depth = chosen.ring.map(ring => @ring_count - ring) else 0
 }
@@ -33,14 +33,14 @@ pub fn move_in(rings: Int) {
 }
 
 pub fn seat(diner: Diner?) {
-  var next = copy kitchen.draft
+  var next = copy worktop.draft
   next.seat(@slice, diner)
-  kitchen.set_draft(next)
+  worktop.set_draft(next)
 }
 
 pub fn lay(tile: Tile) {
   ring = @spot.ring else return
-  var next = copy kitchen.draft
+  var next = copy worktop.draft
   next.lay(@slice, ring, tile)
-  kitchen.set_draft(next)
+  worktop.set_draft(next)
 }

@@ -3,7 +3,7 @@ import widgets/shortcuts { Command }
 import ../rules/draft { ingredients, owner_of }
 import ../rules/tile { Diner, Tile, gap }
 import ./cursor
-import ./kitchen
+import ./worktop
 
 pub type Chore =
   | outward
@@ -43,7 +43,7 @@ pub fn run(chore: Chore) {
       lay_next(ingredients.filter(tile => owner_of(tile) == diner))
     }
     :clear => if cursor.lying is none { cursor.seat(none) } else { cursor.lay(gap) }
-    :undo => kitchen.take_back()
+    :undo => worktop.take_back()
   }
 }
 

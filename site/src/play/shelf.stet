@@ -2,7 +2,8 @@
 // cost a different plate anything.
 import page
 import storage
-import ../rules/casa { Casa, Original }
+import ../rules/casa { Casa }
+import ../rules/changing { Original }
 import ../rules/code { code_of }
 import ../rules/draft { Draft }
 import ../rules/homemade { Homemade }

@@ -1,26 +1,19 @@
 // The plates of Della Casa as one tab has them, with the new ones that storage had no room for.
+import ./changing { Original, Restamped, live_plate }
 import ./homemade { Homemade }
 import ./shelving { Shelved }
-
-// The plate that a change is of. One that's removed and comes back has another stamp, so the change
-// ends in every tab, whether or not that tab saw the plate go.
-pub data Original { id: Text, stamp: Text }
 
 pub type Casa {
   // These are both by their dishes' ids.
   pub readonly plates: Map<Text, Shelved>,
   pub readonly unsaved: Set<Text>,
-  // If another tab saves an unsaved plate, it has never left this menu. This gives its new stamp.
-  restamped: Map<Text, Text> = Map(),
+  restamped: Restamped = Restamped(),
 }
 
 pub fn Casa.new(take saved: Map<Text, Shelved>) -> Casa { Casa { plates: saved, unsaved: Set() } }
 
-// This is none once the plate has been removed or altered.
 pub fn Casa.find_original(self, original: Original) -> Shelved? {
-  plate = try @plates.get(original.id)
-  stamp = @restamped.get(original.stamp) else original.stamp
-  if plate.stamp == stamp { plate } else { none }
+  live_plate(original, @plates, @restamped)
 }
 
 pub fn Casa.is_saved(self, id: Str) -> Bool { @plates.has(id) and not @unsaved.has(id) }
@@ -37,7 +30,7 @@ pub fn Casa.catch_up(edit self, take saved: Map<Text, Shelved>) {
   }
 
   for id, plate in @plates {
-    if @unsaved.has(id) and saved.get(id) is some(theirs) { @restamped[plate.stamp] = theirs.stamp }
+    if @unsaved.has(id) and saved.get(id) is some(theirs) { @restamped.record(plate, theirs) }
   }
 
   @unsaved.retain(id => not saved.has(id))

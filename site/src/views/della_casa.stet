@@ -1,8 +1,8 @@
 // The course of homemade plates.
 import icons { Icon }
 import ../play/house
-import ../play/kitchen
 import ../play/shelf
+import ../play/worktop
 import ../rules/menu { Dish }
 import ./copy_link { CopyLink }
 import ./dish_button { DishButton }
@@ -21,7 +21,7 @@ pub view DellaCasa(on.choose: Dish, on.cook) {
         <button
           class="ghost small"
           on.click={
-            kitchen.change(made)
+            worktop.start_change(made)
             on.cook()
           }
         >

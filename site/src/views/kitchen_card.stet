@@ -5,12 +5,13 @@ import ../play/cursor
 import ../play/kitchen
 import ../play/session
 import ../play/words { refusal_in_words, spot_in_words, tasting }
+import ../play/worktop
 import ../rules/draft { Draft }
 import ./pantry { Pantry }
 
 // If the focus went back to the menu's button, Up and Down would open that again.
 fn start_afresh(fresh: Draft) {
-  kitchen.start_afresh(fresh)
+  worktop.start_afresh(fresh)
   Window.focus("pantry")
 }
 
@@ -26,25 +27,25 @@ fn news() -> Text {
 pub view KitchenCard() {
   <section class="kitchen paper" aria-label="The kitchen">
     <div class="top">
-      <h2>{kitchen.changing.map(made => "Changing {made.offer.name}") else "The Kitchen"}</h2>
+      <h2>{worktop.changing.map(made => "Changing {made.offer.name}") else "The Kitchen"}</h2>
       <button class="ghost" on.click={kitchen.leave()}>
         <Icon name={icons.arrow_left}/>"Back to table"
       </button>
     </div>
-    <p id="spot" class="sr-only" role="status">{spot_in_words(kitchen.draft.plate, cursor.spot)}</p>
+    <p id="spot" class="sr-only" role="status">{spot_in_words(worktop.draft.plate, cursor.spot)}</p>
     <Pantry/>
     <label>
       "Name"
       <input
         placeholder="My plate"
         autocomplete="off"
-        value={kitchen.typed_name}
-        on.input={kitchen.rename(value)}
+        value={worktop.typed_name}
+        on.input={worktop.rename(value)}
       />
     </label>
     <p class="news" class.refused={kitchen.refusal is not none} role="status">{news()}</p>
     <div class="actions">
-      <button disabled={not kitchen.can_undo} on.click={kitchen.take_back()}>
+      <button disabled={not worktop.can_undo} on.click={worktop.take_back()}>
         <Icon name={icons.undo_2}/>"Undo"
       </button>
       <menus.Menu>

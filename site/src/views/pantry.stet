@@ -4,8 +4,8 @@ import widgets/tooltips
 import ../picture/pen { paint_still }
 import ../picture/samples { paint_sitter, paint_tile }
 import ../play/cursor
-import ../play/kitchen
 import ../play/words { name_of, tile_in_words }
+import ../play/worktop
 import ../rules/draft { ingredients, owner_of }
 import ../rules/tile { Diner, Tile }
 
@@ -54,7 +54,7 @@ view TileButton(tile: Tile, is_there: Bool) {
 view SeatButton(diner: Diner?) {
   <button
     class="plain"
-    aria-pressed={kitchen.draft.plate.seats[cursor.spot.slice] == diner}
+    aria-pressed={worktop.draft.plate.seats[cursor.spot.slice] == diner}
     on.click={cursor.seat(diner)}
   >
     <canvas

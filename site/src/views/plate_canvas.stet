@@ -11,10 +11,11 @@ import ../play/hands
 import ../play/kitchen
 import ../play/session
 import ../play/show
+import ../play/worktop
 
 fn current_scene() -> Scene {
   if kitchen.is_open {
-    plate = kitchen.draft.plate
+    plate = worktop.draft.plate
     return Scene { plate, party: plate.seats, cursor: cursor.spot }
   }
 
@@ -69,7 +70,7 @@ pub view DraftCanvas() {
     id="plate"
     class="draft"
     role="img"
-    aria-label="Your draft, with {kitchen.draft.plate.ring_count()} rings"
+    aria-label="Your draft, with {worktop.draft.plate.ring_count()} rings"
     on.mount={await follow_the_scene(element)}
     on.pointerup={cursor.point(event)}
   ></canvas>
