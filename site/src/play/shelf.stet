@@ -57,21 +57,23 @@ pub fn add(made: Homemade) -> Homemade {
   plate.made
 }
 
-// Returns false if the change is refused for want of room. One that has ended replaces nothing.
-pub fn change(original: Original, made: Homemade) -> Bool {
+pub type ChangeOutcome = changed | nothing_to_change | already_ended | no_room
+
+// Unless the outcome is `changed`, Della Casa is left as it was.
+pub fn change(original: Original, made: Homemade) -> ChangeOutcome {
   // The original isn't erased until the plate that replaces it has been saved.
   claim before erase(_) { store returned true }
 
   read_again()
-  earlier = @casa.find_original(original) else return true
+  earlier = @casa.find_original(original) else return :already_ended
 
   // A change of nothing needs no room.
-  if made == earlier.made { return true }
+  if made == earlier.made { return :nothing_to_change }
 
   stamp = page.uuid()
   is_stored = store(made.offer.draft, write_shelved(Shelved { ..earlier, made, stamp }))
   if is_stored and original.id != made.id() { erase(earlier.made.offer.draft) }
-  @casa.change(original.id, made, stamp, is_stored)
+  if @casa.change(original.id, made, stamp, is_stored) { :changed } else { :no_room }
 }
 
 pub fn remove(made: Homemade) {

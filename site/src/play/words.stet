@@ -95,6 +95,7 @@ pub fn refusal_in_words(refusal: Refusal) -> Text {
     :already_finished(diner) => "{name_of(diner)}'s noodle is already finished."
     :impossible => "Nobody could finish this plate."
     :cannot_tell => "The chef can't tell if this can be finished."
-    :no_room => "Storage is full, so this change can't be saved."
   }
 }
+
+pub const no_room = "Storage is full, so this change can't be saved."

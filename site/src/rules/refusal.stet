@@ -1,4 +1,4 @@
-// Why a plate can't be served.
+// Why a tasting can refuse a plate.
 import ./draft { owner_of }
 import ./noodle { follow, is_served, is_sharing }
 import ./plate { Plate, Slice, slice_count }
@@ -13,7 +13,6 @@ pub type Refusal =
   | already_finished(Diner)
   | impossible
   | cannot_tell
-  | no_room
 
 fn has_meatball(plate: Plate, diner: Diner) -> Bool {
   plate.slices.any(tiles => tiles.any(tile => owner_of(tile) == diner))
@@ -36,7 +35,7 @@ fn sitter(plate: Plate, seat: Slice) -> Diner { plate.seats[seat] else panic("a 
 pub fn flaw_in(plate: Plate) -> Refusal? {
   spec is_matched = every diner: Diner { plate.seats.has(diner) == has_meatball(plate, diner) }
   claim (result is none) == (not plate.is_everyone_fed() and is_matched and is_at_rest(plate))
-  claim result is not some(:impossible | :cannot_tell | :no_room)
+  claim result is not some(:impossible | :cannot_tell)
 
   if plate.is_everyone_fed() { return :nobody_seated }
   for diner in Diner.all {

@@ -4,7 +4,7 @@ import widgets/menus
 import ../play/cursor
 import ../play/kitchen
 import ../play/session
-import ../play/words { refusal_in_words, spot_in_words, tasting }
+import ../play/words { spot_in_words, tasting }
 import ../play/worktop
 import ../rules/draft { Draft }
 import ./pantry { Pantry }
@@ -21,7 +21,7 @@ fn copy_the_dish() {
 
 fn news() -> Text {
   if kitchen.serve.running { return tasting }
-  kitchen.refusal.map(refusal_in_words) else "Choose a place or a seat, and then what goes there."
+  kitchen.refusal else "Choose a place or a seat, and then what goes there."
 }
 
 pub view KitchenCard() {
