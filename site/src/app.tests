@@ -1,8 +1,18 @@
-// The page as a whole: Mute, its fit in a window, and pressing things at random.
-import test_tabs { css }
-import ./player { canvas, news, outer, sit_down, twist }
+// The page as a whole: README.md's example, Mute, its fit in a window, and random presses.
+import test_tabs { becomes_true, css }
+import ./player { canvas, news, outer, press_all, sit_down, twist }
 
 with test_tabs
+
+test "README.md's first plate goes as it says" {
+  tab = sit_down()
+  press_all(tab, "up right right right")
+  expect news(tab) == "Enter twists the outer ring 3 notches clockwise. Let go to feed Basil."
+  tab.press("enter")
+  expect news(tab) == "Slurp! That fed Basil."
+  press_all(tab, "down right right right right enter")
+  expect becomes_true(6s, () => tab.is_visible("You took 2 turns, and par is 2."))
+}
 
 test "the sound stays off after a reload" {
   tab = sit_down()
